@@ -1,0 +1,19 @@
+# Notes
+
+## Open questions
+- **Is a candidate still "suitable" if someone sees it as a colour that's already chosen?** The spec
+  sets no least distance, so here it is. Such a candidate is picked only when nothing better is left,
+  and the closest pair then shows a distance of 0.
+- **Should colours be kept apart from the background by distance, as well as by contrast?** The spec
+  measures each pick against chosen colours only, so here the background counts only for contrast.
+- **Should the contrast also hold under each simulated deficiency?** The spec asks for it "exactly as
+  returned", so here it's measured on the returned colour, for ordinary vision.
+
+## Rules that must always hold
+1. Every colour that I get has the contrast that I asked for, exactly as I get it.
+2. My colours never change: asking for five and then three more gives the same as asking for eight.
+3. Each new colour is the candidate farthest from its nearest chosen colour, for whichever of my
+   viewers finds that pair most alike.
+4. I never get the same colour twice, or one that wasn't in my pool.
+5. I'm told when the suitable candidates run out, and only then, and my palette stays as it was.
+6. No two of my colours are closer, for any of my viewers, than the pair reported as the closest.
