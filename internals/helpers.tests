@@ -1,0 +1,10 @@
+// Helpers that the tests share.
+
+import colors { Color }
+
+pub fn css(text: Str) -> Color { colors.parse(text) else panic("a test misspelled a colour") }
+
+// Tests generate these, since they can't generate a Color.
+pub data Rgb { red: u8, green: u8, blue: u8 }
+
+pub fn Rgb.color(self) -> Color { colors.rgb(@red, @green, @blue) }
