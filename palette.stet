@@ -5,6 +5,10 @@ pub module
 
 import colors { Color }
 import ./internals/light { light_of, luminance }
+import ./internals/vision
+
+// Ordinary vision, or a deficiency. `vision.simulate(color)` shows how a colour looks with it.
+pub type Vision = vision.Vision
 
 // Returns the WCAG 2 contrast ratio of two colours, in either order. It goes from 1, for equal
 // luminance, to 21, for black and white. Alpha is ignored.
