@@ -1,0 +1,87 @@
+// Judges how far apart two colours are, by the vision that makes them most alike.
+
+import arrays
+import colors { Color }
+import ./vision { Vision }
+
+// A colour as one kind of vision sees it, in sRGB and in Oklab.
+pub data Appearance { color: Color, lightness: F64, a: F64, b: F64 }
+
+pub fn Appearance.of(color: Color) -> Appearance {
+  (lightness, a, b) = color.to_oklab()
+  Appearance { color, lightness, a, b }
+}
+
+// This rules out NaN, with which no candidate would be the farthest.
+pub type Distance = F64 where it >= 0.0
+
+pub fn Appearance.oklab_distance(self, other: Appearance) -> Distance {
+  lightness = @lightness - other.lightness
+  a = @a - other.a
+  b = @b - other.b
+  (lightness * lightness + a * a + b * b).sqrt()
+}
+
+// A colour with its appearances, which cost far more to work out than to compare.
+pub type Swatch { pub readonly color: Color, appearances: [Appearance; 5] }
+  claim every vision: Vision {
+    identical(@appearances[Int(vision)], Appearance.of(vision.simulate(@color)))
+  }
+
+pub fn Swatch.of(color: Color) -> Swatch {
+  claim result.color == color
+
+  Swatch {
+    color,
+    appearances: arrays.map(Vision.all, vision => Appearance.of(vision.simulate(color))),
+  }
+}
+
+pub fn Swatch.seen_with(self, vision: Vision) -> Appearance { @appearances[Int(vision)] }
+
+// How far apart two colours are for the vision that finds them most alike.
+pub data Gap { distance: Distance, vision: Vision }
+
+pub type Judge {
+  pub readonly deficiencies: List<Vision>,
+  measure: fn(Appearance, Appearance) -> Distance,
+}
+
+pub fn Judge.new(
+  deficiencies: [Vision],
+  take measure: fn(Appearance, Appearance) -> Distance,
+) -> Judge {
+  claim every vision: Vision {
+    result.allows_for(vision) == (vision == :ordinary or deficiencies.has(vision))
+  }
+
+  // They're put in a fixed order, so that the caller's order doesn't decide ties.
+  Judge {
+    deficiencies: Vision.all.filter(vision => vision != :ordinary and deficiencies.has(vision)),
+    measure,
+  }
+}
+
+pub spec fn Judge.allows_for(self, vision: Vision) -> Bool {
+  vision == :ordinary or @deficiencies.has(vision)
+}
+
+pub fn Judge.distance(self, earlier: Swatch, later: Swatch, vision: Vision) -> Distance {
+  @measure(earlier.seen_with(vision), later.seen_with(vision))
+}
+
+// Of visions that tie, this names the first in Vision's order.
+pub fn Judge.gap(self, earlier: Swatch, later: Swatch) -> Gap {
+  claim @allows_for(result.vision) and result.distance == @distance(earlier, later, result.vision)
+  claim every vision: Vision {
+    if @allows_for(vision) { result.distance <= @distance(earlier, later, vision) }
+  }
+
+  var least = Gap { distance: @distance(earlier, later, :ordinary), vision: :ordinary }
+  for vision in @deficiencies {
+    distance = @distance(earlier, later, vision)
+    if distance < least.distance { least = Gap { distance, vision } }
+  }
+
+  least
+}

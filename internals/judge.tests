@@ -1,0 +1,39 @@
+import ./helpers { Rgb, css }
+
+fn gap_between(a: Str, b: Str, deficiencies: [Vision]) -> Gap {
+  Judge.new(deficiencies, Appearance.oklab_distance).gap(Swatch.of(css(a)), Swatch.of(css(b)))
+}
+
+test "Oklab distances agree with the published coordinates" {
+  expect gap_between("black", "white", []).distance.is_near(1.0, 0.0001)
+
+  // Red is at (0.62796, 0.22486, 0.12585), and blue at (0.45201, -0.03246, -0.31153).
+  expect gap_between("red", "blue", []).distance.is_near(0.5371, 0.0001)
+}
+
+test "a red and a green are far apart, unless deuteranopia is allowed for" {
+  expect gap_between("#d62728", "#2ca02c", []).distance > 0.3
+
+  gap = gap_between("#d62728", "#2ca02c", [:protanopia, :deuteranopia, :tritanopia])
+  expect gap.vision == :deuteranopia and gap.distance < 0.05
+}
+
+test "ordinary vision always counts, and wins a tie" {
+  expect gap_between("black", "white", [:achromatopsia, :protanopia]).vision == :ordinary
+}
+
+// Finds no difference unless the first colour is pure red, which only ordinary vision sees.
+fn only_red_differs(a: Appearance, _b: Appearance) -> Distance {
+  if a.color == css("red") { 1.0 } else { 0.0 }
+}
+
+test "the order of the deficiencies doesn't decide a tie" {
+  judge = Judge.new([:achromatopsia, :protanopia, :achromatopsia], only_red_differs)
+  gap = judge.gap(Swatch.of(css("red")), Swatch.of(css("blue")))
+  expect gap == Gap { distance: 0.0, vision: :protanopia }
+}
+
+test "a colour is at no distance from itself" (rgb: Rgb, deficiencies: List<Vision>) {
+  swatch = Swatch.of(rgb.color())
+  expect Judge.new(deficiencies, Appearance.oklab_distance).gap(swatch, swatch).distance == 0.0
+}
