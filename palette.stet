@@ -4,7 +4,7 @@
 pub module
 
 import colors { Color }
-import ./internals/light { light_of, luminance }
+import ./internals/light
 import ./internals/vision
 
 // Ordinary vision, or a deficiency. `vision.simulate(color)` shows how a colour looks with it.
@@ -12,8 +12,4 @@ pub type Vision = vision.Vision
 
 // Returns the WCAG 2 contrast ratio of two colours, in either order. It goes from 1, for equal
 // luminance, to 21, for black and white. Alpha is ignored.
-pub fn contrast_ratio(a: Color, b: Color) -> F64 {
-  first = luminance(light_of(a))
-  second = luminance(light_of(b))
-  (max(first, second) + 0.05) / (min(first, second) + 0.05)
-}
+pub fn contrast_ratio(a: Color, b: Color) -> F64 { light.contrast_ratio(a, b) }

@@ -22,3 +22,9 @@ pub fn color_of(light: Light) -> Color {
 fn light_channel(amount: F64) -> u8 {
   u8((colors.linear_to_srgb(amount) * 255.0).round().to_int_clamped(0, 255))
 }
+
+pub fn contrast_ratio(a: Color, b: Color) -> F64 {
+  first = luminance(light_of(a))
+  second = luminance(light_of(b))
+  (max(first, second) + 0.05) / (min(first, second) + 0.05)
+}

@@ -1,0 +1,52 @@
+// Decides which candidates a palette may use.
+
+import colors { Color }
+import ./light { contrast_ratio }
+
+pub type SetupError =
+  | contrast_out_of_range(F64)
+  | translucent_background(Color)
+  | translucent_candidate(Color)
+
+SetupError is Shown {
+  fn text(self) -> Text {
+    match self {
+      :contrast_out_of_range(ratio) => "a contrast ratio goes from 1 to 21, so it can't be {ratio}"
+      :translucent_background(color) => "the background {color} isn't opaque"
+      :translucent_candidate(color) => "the candidate {color} isn't opaque"
+    }
+  }
+}
+
+// Returns the candidates that have enough contrast, in order, leaving out any repeats.
+pub fn suitable(candidates: [Color], background: Color, min_contrast: F64) -> List<Color> {
+  claim succeeds == is_valid_setup(candidates, background, min_contrast)
+  claim if succeeds {
+    every color: Color {
+      result.has(color)
+        == (candidates.has(color) and contrast_ratio(color, background) >= min_contrast)
+    }
+  }
+
+  claim if succeeds {
+    every i in 0..result.size {
+      every j in 0..i { result[i] != result[j] }
+    }
+  }
+
+  if not (1.0 <= min_contrast <= 21.0) { fail SetupError.contrast_out_of_range(min_contrast) }
+
+  // A translucent colour's contrast depends on what's behind it, so none could be promised.
+  if background.alpha() != 255 { fail SetupError.translucent_background(background) }
+  if candidates.first_where(color => color.alpha() != 255) is some(color) {
+    fail SetupError.translucent_candidate(color)
+  }
+
+  Set.of(candidates.filter(color => contrast_ratio(color, background) >= min_contrast)).keys()
+}
+
+pub spec fn is_valid_setup(candidates: [Color], background: Color, min_contrast: F64) -> Bool {
+  1.0 <= min_contrast <= 21.0
+    and background.alpha() == 255
+    and every color in candidates { color.alpha() == 255 }
+}
