@@ -4,11 +4,101 @@
 pub module
 
 import colors { Color }
+import ./internals/judge { Judge, Swatch }
 import ./internals/light
+import ./internals/pool
 import ./internals/vision
 
 // Ordinary vision, or a deficiency. `vision.simulate(color)` shows how a colour looks with it.
 pub type Vision = vision.Vision
+
+// What a distance function compares: a colour as one kind of vision sees it. It has that `color`,
+// and its `lightness`, `a` and `b` in Oklab.
+pub type Appearance = judge.Appearance
+
+// What a distance function returns: a float that isn't negative or NaN.
+pub type Distance = judge.Distance
+
+// Why `Palette.new` refused its arguments.
+pub type SetupError = pool.SetupError
+
+// More colours were wanted than there were suitable candidates left.
+pub data RanOut { wanted: Size, remaining: Size }
+
+RanOut is Shown {
+  fn text(self) -> Text {
+    "the palette ran out of suitable candidates: {@wanted} wanted, {@remaining} left"
+  }
+}
+
+// The colours chosen so far, and the candidates for the next.
+pub type Palette {
+  pub readonly background: Color,
+  pub readonly min_contrast: F64,
+  judge: Judge,
+  chosen: List<Swatch>,
+  waiting: List<Candidate>,
+}
+
+// nearest is the distance to the nearest chosen colour. It's kept so that a pick only has to
+// compare each candidate with one new colour.
+type Candidate { swatch: Swatch, nearest: Distance }
+
+// Starts an empty palette. Ordinary vision is always allowed for, as well as the deficiencies.
+//
+// Of candidates that tie, the earlier is picked. They all tie for the first pick, so that's the
+// first one with enough contrast.
+//
+// distance is given two colours as one kind of vision sees them, with the earlier chosen first.
+pub fn Palette.new(
+  background: Color,
+  min_contrast: F64,
+  deficiencies: [Vision],
+  candidates: [Color],
+  take distance: fn(Appearance, Appearance) -> Distance = Appearance.oklab_distance,
+) -> Palette fails SetupError {
+  suitable = pool.suitable(candidates, background, min_contrast)
+  Palette {
+    background,
+    min_contrast,
+    judge: Judge.new(deficiencies, distance),
+    chosen: [],
+    waiting: suitable.map(color => Candidate { swatch: Swatch.of(color), nearest: F64.infinity() }),
+  }
+}
+
+// Returns the colours, in the order that they were chosen.
+pub fn Palette.colors(self) -> List<Color> { @chosen.map(swatch => swatch.color) }
+
+// Returns how many more colours can be added.
+pub fn Palette.remaining(self) -> Size { @waiting.size }
+
+// Adds one colour, and returns it.
+pub fn Palette.add(edit self) -> Color fails RanOut {
+  @grow(1)
+  @chosen[@chosen.size - 1].color
+}
+
+// Adds count more colours. If fewer than that remain, it fails and adds none.
+pub fn Palette.grow(edit self, count: Size) fails RanOut {
+  if count > @remaining() { fail RanOut { wanted: count, remaining: @remaining() } }
+  for _ in 0..count { @pick() }
+}
+
+fn Palette.pick(edit self) {
+  picked = @waiting.remove(find_farthest(@waiting)).swatch
+  for edit candidate in @waiting {
+    distance = @judge.gap(picked, candidate.swatch).distance
+    if distance < candidate.nearest { candidate.nearest = distance }
+  }
+
+  @chosen.push(picked)
+}
+
+// Returns the position of the first candidate that's farthest from its nearest chosen colour.
+fn find_farthest(candidates: [Candidate]) -> Size {
+  candidates.find_max_by(candidate => candidate.nearest) else panic("grow counts the candidates")
+}
 
 // Returns the WCAG 2 contrast ratio of two colours, in either order. It goes from 1, for equal
 // luminance, to 21, for black and white. Alpha is ignored.

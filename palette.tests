@@ -17,3 +17,53 @@ test "contrast is from 1 to 21, in either order" (a: Rgb, b: Rgb) {
   expect ratio == contrast_ratio(b.color(), a.color())
   expect contrast_ratio(a.color(), a.color()) == 1.0
 }
+
+fn on_white(min_contrast: F64, deficiencies: [Vision], names: [Str]) -> Palette {
+  Palette.new(css("white"), min_contrast, deficiencies, names.map(css))
+}
+
+test "the first colour is the first with enough contrast, and the next is the farthest from it" {
+  var palette = on_white(3.0, [], ["yellow", "#333", "#444", "#888", "#666"])
+  expect palette.add() == css("#333")
+  expect palette.add() == css("#888")
+  expect palette.colors() == ["#333", "#888"].map(css)
+}
+
+test "a deficiency changes which colour is farthest" {
+  names = ["#d62728", "#2ca02c", "#1f5f8b"]
+  var ordinary = on_white(3.0, [], names), cautious = on_white(3.0, [:deuteranopia], names)
+  ordinary.grow(2)
+  cautious.grow(2)
+  expect ordinary.colors()[1] == css("#2ca02c")
+  expect cautious.colors()[1] == css("#1f5f8b")
+}
+
+fn red_difference(a: Appearance, b: Appearance) -> Distance {
+  F64((Int(a.color.red()) - b.color.red()).abs())
+}
+
+test "a caller's distance decides, and the earlier candidate wins a tie" {
+  candidates = ["#400000", "#40ffff", "#600000", "#200000"].map(css)
+  var palette = Palette.new(css("white"), 1.0, [], candidates, red_difference)
+  palette.grow(4)
+  expect palette.colors() == ["#400000", "#600000", "#200000", "#40ffff"].map(css)
+}
+
+test "running out is reported, and changes nothing" {
+  var palette = on_white(3.0, [], ["black", "yellow", "blue", "black", "red"])
+  palette.grow(1)
+  expect palette.grow(3) fails RanOut { wanted: 3, remaining: 2 }
+  expect palette.colors() == [css("black")]
+
+  palette.grow(2)
+  palette.grow(0)
+  expect palette.add() fails RanOut { wanted: 1, remaining: 0 }
+  expect "{RanOut { wanted: 3, remaining: 2 }}"
+    == "the palette ran out of suitable candidates: 3 wanted, 2 left"
+}
+
+test "a pool with nothing suitable runs out at once" {
+  var empty = on_white(3.0, [], []), pale = on_white(3.0, [], ["yellow", "white"])
+  expect empty.add() fails RanOut { wanted: 1, remaining: 0 }
+  expect pale.add() fails RanOut { wanted: 1, remaining: 0 }
+}
