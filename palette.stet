@@ -31,6 +31,10 @@ RanOut is Shown {
   }
 }
 
+// The two colours that are most alike, as positions in `colors()`, and the vision that sees them
+// so.
+pub data ClosestPair { earlier: Size, later: Size, distance: Distance, vision: Vision }
+
 // The colours chosen so far, and the candidates for the next.
 pub type Palette {
   pub readonly background: Color,
@@ -38,6 +42,7 @@ pub type Palette {
   judge: Judge,
   chosen: List<Swatch>,
   waiting: List<Candidate>,
+  closest: ClosestPair?,
 }
 
 // nearest is the distance to the nearest chosen colour. It's kept so that a pick only has to
@@ -64,6 +69,7 @@ pub fn Palette.new(
     judge: Judge.new(deficiencies, distance),
     chosen: [],
     waiting: suitable.map(color => Candidate { swatch: Swatch.of(color), nearest: F64.infinity() }),
+    closest: none,
   }
 }
 
@@ -72,6 +78,10 @@ pub fn Palette.colors(self) -> List<Color> { @chosen.map(swatch => swatch.color)
 
 // Returns how many more colours can be added.
 pub fn Palette.remaining(self) -> Size { @waiting.size }
+
+// Returns none until there are two colours. Of pairs that tie, it's the one that was completed
+// first, and then the one with the earliest colour.
+pub fn Palette.closest_pair(self) -> ClosestPair? { @closest }
 
 // Adds one colour, and returns it.
 pub fn Palette.add(edit self) -> Color fails RanOut {
@@ -93,6 +103,20 @@ fn Palette.pick(edit self) {
   }
 
   @chosen.push(picked)
+  @closest = closest_with_newest(@judge, @chosen, @closest)
+}
+
+// Returns the closest pair, given what it was before the last colour was chosen.
+fn closest_with_newest(judge: Judge, chosen: [Swatch], before: ClosestPair?) -> ClosestPair? {
+  later = chosen.size - 1
+  var closest = before
+  for earlier in 0..later {
+    gap = judge.gap(chosen[earlier], chosen[later])
+    if closest is some(pair) and pair.distance <= gap.distance { continue }
+    closest = ClosestPair { earlier, later, distance: gap.distance, vision: gap.vision }
+  }
+
+  closest
 }
 
 // Returns the position of the first candidate that's farthest from its nearest chosen colour.

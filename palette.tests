@@ -67,3 +67,23 @@ test "a pool with nothing suitable runs out at once" {
   expect empty.add() fails RanOut { wanted: 1, remaining: 0 }
   expect pale.add() fails RanOut { wanted: 1, remaining: 0 }
 }
+
+test "the closest pair names its colours and the vision that confuses them" {
+  var palette = on_white(3.0, [:protanopia, :deuteranopia], ["#d62728", "#2ca02c", "navy"])
+  expect palette.closest_pair() is none
+  palette.grow(1)
+  expect palette.closest_pair() is none
+
+  palette.grow(2)
+  expect palette.colors() == ["#d62728", "navy", "#2ca02c"].map(css)
+  expect palette.closest_pair()
+    is some(ClosestPair { earlier: 0, later: 2, vision: :deuteranopia, .. })
+}
+
+test "colours that someone can't tell apart come last, and are reported at a distance of 0" {
+  var palette = on_white(3.0, [:achromatopsia], ["red", "#7f7f7f", "#808080"])
+  palette.grow(3)
+  expect palette.colors() == ["red", "#808080", "#7f7f7f"].map(css)
+  expect palette.closest_pair()
+    == ClosestPair { earlier: 0, later: 2, distance: 0.0, vision: :achromatopsia }
+}
