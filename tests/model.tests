@@ -1,0 +1,157 @@
+// Compares the package with a slow model, written from the spec's words. The model keeps nothing
+// between picks. It shares only the simulation and the conversion to Oklab, which have tests of
+// their own.
+
+import colors { Color }
+import palette { Appearance, ClosestPair, Distance, Palette, RanOut, Vision }
+import random
+import ../internals/helpers { Rgb }
+
+// coarse ties often, lopsided depends on the order of its colours, and unbounded can be infinite.
+type Measure = oklab | coarse | lopsided | unbounded
+
+fn measure_by(measure: Measure, x: Appearance, y: Appearance) -> Distance {
+  match measure {
+    :oklab => {
+      parts = [x.lightness - y.lightness, x.a - y.a, x.b - y.b]
+      (parts[0] * parts[0] + parts[1] * parts[1] + parts[2] * parts[2]).sqrt()
+    }
+    :coarse => F64((Int(x.color.green()) - y.color.green()).abs() / 64)
+    :lopsided => F64(2 * Int(x.color.red()) + y.color.blue())
+    :unbounded => if x.color.blue() == y.color.blue() { 1.0 } else { F64.infinity() }
+  }
+}
+
+type Tenths = Int where 10 <= it <= 50
+
+data Request {
+  background: Rgb,
+  contrast: Tenths,
+  deficiencies: List<Vision>,
+  candidates: List<Rgb>,
+  measure: Measure,
+}
+
+fn Request.min_contrast(self) -> F64 { F64(@contrast) / 10.0 }
+
+fn Request.start(self) -> Palette {
+  background = @background.color()
+  candidates = @candidates.map(rgb => rgb.color())
+  if @measure is :oklab {
+    Palette.new(background, @min_contrast(), @deficiencies, candidates)
+  } else {
+    Palette.new(background, @min_contrast(), @deficiencies, candidates, measure_by(@measure, _, _))
+  }
+}
+
+fn wcag_luminance(color: Color) -> F64 {
+  parts = [color.red(), color.green(), color.blue()].map(channel => {
+    fraction = F64(channel) / 255.0
+    if fraction <= 0.04045 { fraction / 12.92 } else { ((fraction + 0.055) / 1.055).pow(2.4) }
+  })
+
+  0.2126 * parts[0] + 0.7152 * parts[1] + 0.0722 * parts[2]
+}
+
+fn Request.has_contrast(self, color: Color) -> Bool {
+  front = wcag_luminance(color) + 0.05
+  back = wcag_luminance(@background.color()) + 0.05
+  front / back >= @min_contrast() or back / front >= @min_contrast()
+}
+
+fn Request.visions(self) -> List<Vision> {
+  Vision.all.filter(vision => vision is :ordinary or @deficiencies.has(vision))
+}
+
+fn seen(color: Color, vision: Vision) -> Appearance {
+  simulated = vision.simulate(color)
+  (lightness, a, b) = simulated.to_oklab()
+  Appearance { color: simulated, lightness, a, b }
+}
+
+fn Request.distance(self, earlier: Color, later: Color, vision: Vision) -> F64 {
+  measure_by(@measure, seen(earlier, vision), seen(later, vision))
+}
+
+fn Request.distance_to_nearest(self, chosen: [Color], color: Color) -> F64 {
+  distances = chosen.flat_map(other => @visions().map(vision => @distance(other, color, vision)))
+  distances.min() else F64.infinity()
+}
+
+// Returns every suitable candidate, in the order that they're picked.
+fn Request.all_picks(self) -> List<Color> {
+  var chosen = List<Color>()
+  loop {
+    var best: Color? = none, best_distance = -1.0
+    for rgb in @candidates {
+      color = rgb.color()
+      if chosen.has(color) or not @has_contrast(color) { continue }
+      distance = @distance_to_nearest(chosen, color)
+      if distance > best_distance {
+        best = color
+        best_distance = distance
+      }
+    }
+
+    pick = best else return chosen
+    chosen.push(pick)
+  }
+}
+
+fn Request.check_every_pair(self, chosen: [Color]) -> ClosestPair? {
+  var pairs = List<ClosestPair>()
+  for later, color in chosen {
+    for earlier in 0..later {
+      for vision in @visions() {
+        distance = @distance(chosen[earlier], color, vision)
+        pairs.push(ClosestPair { earlier, later, distance, vision })
+      }
+    }
+  }
+
+  pairs.sorted_by(pair => pair.distance).first()
+}
+
+type Count = Int where 0 <= it <= 6
+
+fn compare(request: Request, counts: [Count]) {
+  picks = request.all_picks()
+  var palette = request.start(), size = 0
+  for count in counts {
+    if size + count <= picks.size {
+      palette.grow(count)
+      size += count
+    } else {
+      expect palette.grow(count) fails RanOut { wanted: count, remaining: picks.size - size }
+    }
+
+    expect palette.colors() == picks[..size]
+    expect palette.remaining() == picks.size - size
+    expect palette.closest_pair() == request.check_every_pair(picks[..size])
+  }
+
+  for pick in picks[size..] { expect palette.add() == pick }
+  expect palette.closest_pair() == request.check_every_pair(picks)
+}
+
+test "a palette agrees with the model, however it's grown" (request: Request, counts: List<Count>) {
+  compare(request, counts)
+}
+
+// Generated pools are small, and lean toward dark colours.
+test "it agrees on a pool of 40 random colours" {
+  var rng = random.new(each(1, 2))
+  candidates = List.filled_by(40, _ => {
+    Rgb { red: u8(rng.below(256)), green: u8(rng.below(256)), blue: u8(rng.below(256)) }
+  })
+
+  request = Request {
+    background: Rgb { red: 250, green: 245, blue: 235 },
+    contrast: 20,
+    deficiencies: [:tritanopia, :protanopia, :deuteranopia],
+    candidates,
+    measure: each(Measure.all),
+  }
+
+  compare(request, [5, 3, 0, 6])
+}
