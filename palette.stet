@@ -22,6 +22,10 @@ pub type Distance = judge.Distance
 // Why `Palette.new` refused its arguments.
 pub type SetupError = pool.SetupError
 
+// The colours that can be written as #rgb, apart from those that are nearly black. They start at a
+// medium blue, and include black and white.
+pub const default_candidates: List<Color> = pool.standard_candidates()
+
 // More colours were wanted than there were suitable candidates left.
 pub data RanOut { wanted: Size, remaining: Size }
 
@@ -59,7 +63,7 @@ pub fn Palette.new(
   background: Color,
   min_contrast: F64,
   deficiencies: [Vision],
-  candidates: [Color],
+  candidates: [Color] = default_candidates,
   take distance: fn(Appearance, Appearance) -> Distance = Appearance.oklab_distance,
 ) -> Palette fails SetupError {
   suitable = pool.suitable(candidates, background, min_contrast)

@@ -87,3 +87,19 @@ test "colours that someone can't tell apart come last, and are reported at a dis
   expect palette.closest_pair()
     == ClosestPair { earlier: 0, later: 2, distance: 0.0, vision: :achromatopsia }
 }
+
+test "the default candidates have a colour whenever any colour has the contrast" (rgb: Rgb) {
+  background = rgb.color()
+  best = max(contrast_ratio(css("black"), background), contrast_ratio(css("white"), background))
+  expect default_candidates.any(color => contrast_ratio(color, background) >= best)
+}
+
+test "five colours and then three more are the same as eight" {
+  var stepwise = Palette.new(css("white"), 3.0, [:protanopia, :deuteranopia, :tritanopia])
+  var at_once = copy stepwise
+  stepwise.grow(5)
+  first_five = stepwise.colors()
+  stepwise.grow(3)
+  at_once.grow(8)
+  expect stepwise.colors() == at_once.colors() and first_five == at_once.colors()[..5]
+}
