@@ -48,6 +48,10 @@ pub type Palette {
   waiting: List<Candidate>,
   closest: ClosestPair?,
 }
+  // Each colour has enough contrast, and is there only once.
+  claim every color: Color {
+    @copies_of(color) <= if contrast_ratio(color, @background) >= @min_contrast { 1 } else { 0 }
+  }
 
 // nearest is the distance to the nearest chosen colour. It's kept so that a pick only has to
 // compare each candidate with one new colour.
@@ -66,6 +70,21 @@ pub fn Palette.new(
   candidates: [Color] = default_candidates,
   take distance: fn(Appearance, Appearance) -> Distance = Appearance.oklab_distance,
 ) -> Palette fails SetupError {
+  claim succeeds == pool.is_valid_setup(candidates, background, min_contrast)
+  claim if succeeds {
+    result.colors().is_empty()
+      and result.background == background
+      and result.min_contrast == min_contrast
+  }
+
+  // Exactly the candidates with enough contrast are there to be picked.
+  claim if succeeds {
+    every color: Color {
+      (result.copies_of(color) > 0)
+        == (candidates.has(color) and contrast_ratio(color, background) >= min_contrast)
+    }
+  }
+
   suitable = pool.suitable(candidates, background, min_contrast)
   Palette {
     background,
@@ -78,7 +97,12 @@ pub fn Palette.new(
 }
 
 // Returns the colours, in the order that they were chosen.
-pub fn Palette.colors(self) -> List<Color> { @chosen.map(swatch => swatch.color) }
+pub fn Palette.colors(self) -> List<Color> {
+  claim every color in result { contrast_ratio(color, @background) >= @min_contrast }
+  claim every color in result { result.count(other => other == color) == 1 }
+
+  @chosen.map(swatch => swatch.color)
+}
 
 // Returns how many more colours can be added.
 pub fn Palette.remaining(self) -> Size { @waiting.size }
@@ -89,17 +113,30 @@ pub fn Palette.closest_pair(self) -> ClosestPair? { @closest }
 
 // Adds one colour, and returns it.
 pub fn Palette.add(edit self) -> Color fails RanOut {
+  claim fails == ((old self).remaining() == 0)
+  claim if fails { identical(self, old self) } else { @colors() == (old self).colors() + [result] }
+
   @grow(1)
   @chosen[@chosen.size - 1].color
 }
 
 // Adds count more colours. If fewer than that remain, it fails and adds none.
 pub fn Palette.grow(edit self, count: Size) fails RanOut {
+  claim fails == (count > (old self).remaining())
+  claim if fails { identical(self, old self) } else { @has_grown_from(old self, count) }
+
   if count > @remaining() { fail RanOut { wanted: count, remaining: @remaining() } }
-  for _ in 0..count { @pick() }
+  for done in 0..count {
+    invariant @has_grown_from(old self, done)
+
+    @pick()
+  }
 }
 
 fn Palette.pick(edit self) {
+  proved require @waiting.size > 0
+  claim @has_grown_from(old self, 1)
+
   picked = @waiting.remove(find_farthest(@waiting)).swatch
   for edit candidate in @waiting {
     distance = @judge.gap(picked, candidate.swatch).distance
@@ -131,3 +168,22 @@ fn find_farthest(candidates: [Candidate]) -> Size {
 // Returns the WCAG 2 contrast ratio of two colours, in either order. It goes from 1, for equal
 // luminance, to 21, for black and white. Alpha is ignored.
 pub fn contrast_ratio(a: Color, b: Color) -> F64 { light.contrast_ratio(a, b) }
+
+// The claims above are written in terms of these definitions, which are never compiled.
+
+// Counts a colour among both the chosen colours and the waiting candidates.
+pub spec fn Palette.copies_of(self, color: Color) -> Int {
+  @chosen.count(swatch => swatch.color == color)
+    + @waiting.count(candidate => candidate.swatch.color == color)
+}
+
+// Whether count candidates have moved to the end of the chosen colours, with the settings the same.
+pub spec fn Palette.has_grown_from(self, before: Palette, count: Int) -> Bool {
+  @background == before.background
+    and identical(@min_contrast, before.min_contrast)
+    and identical(@judge, before.judge)
+    and @waiting.size == before.waiting.size - count
+    and @chosen.size == before.chosen.size + count
+    and (every i, swatch in before.chosen { i < @chosen.size and @chosen[i].color == swatch.color })
+    and every color: Color { @copies_of(color) == before.copies_of(color) }
+}
