@@ -53,6 +53,10 @@ pub type Palette {
     @copies_of(color) <= if contrast_ratio(color, @background) >= @min_contrast { 1 } else { 0 }
   }
 
+  // Neither the saved distances nor the saved pair is ever out of date.
+  claim every candidate in @waiting { knows_its_nearest(@judge, @chosen, candidate) }
+  claim is_closest(@judge, @chosen, @closest)
+
 // nearest is the distance to the nearest chosen colour. It's kept so that a pick only has to
 // compare each candidate with one new colour.
 type Candidate { swatch: Swatch, nearest: Distance }
@@ -71,6 +75,10 @@ pub fn Palette.new(
   take distance: fn(Appearance, Appearance) -> Distance = Appearance.oklab_distance,
 ) -> Palette fails SetupError {
   claim succeeds == pool.is_valid_setup(candidates, background, min_contrast)
+  claim if succeeds {
+    identical(result.judge, Judge.new(deficiencies, old distance))
+  }
+
   claim if succeeds {
     result.colors().is_empty()
       and result.background == background
@@ -109,14 +117,20 @@ pub fn Palette.remaining(self) -> Size { @waiting.size }
 
 // Returns none until there are two colours. Of pairs that tie, it's the one that was completed
 // first, and then the one with the earliest colour.
-pub fn Palette.closest_pair(self) -> ClosestPair? { @closest }
+pub fn Palette.closest_pair(self) -> ClosestPair? {
+  claim is_closest(@judge, @chosen, result)
+
+  @closest
+}
 
 // Adds one colour, and returns it.
 pub fn Palette.add(edit self) -> Color fails RanOut {
   claim fails == ((old self).remaining() == 0)
   claim if fails { identical(self, old self) } else { @colors() == (old self).colors() + [result] }
+  claim if succeeds { (old self).is_next(result) }
 
-  @grow(1)
+  if @remaining() == 0 { fail RanOut { wanted: 1, remaining: 0 } }
+  @pick()
   @chosen[@chosen.size - 1].color
 }
 
@@ -136,6 +150,7 @@ pub fn Palette.grow(edit self, count: Size) fails RanOut {
 fn Palette.pick(edit self) {
   proved require @waiting.size > 0
   claim @has_grown_from(old self, 1)
+  claim (old self).is_next(@chosen[@chosen.size - 1].color)
 
   picked = @waiting.remove(find_farthest(@waiting)).swatch
   for edit candidate in @waiting {
@@ -149,9 +164,14 @@ fn Palette.pick(edit self) {
 
 // Returns the closest pair, given what it was before the last colour was chosen.
 fn closest_with_newest(judge: Judge, chosen: [Swatch], before: ClosestPair?) -> ClosestPair? {
+  proved require chosen.size > 0 and is_closest(judge, chosen[..chosen.size - 1], before)
+  claim is_closest(judge, chosen, result)
+
   later = chosen.size - 1
   var closest = before
   for earlier in 0..later {
+    invariant is_closest_so_far(judge, chosen, earlier, closest)
+
     gap = judge.gap(chosen[earlier], chosen[later])
     if closest is some(pair) and pair.distance <= gap.distance { continue }
     closest = ClosestPair { earlier, later, distance: gap.distance, vision: gap.vision }
@@ -162,7 +182,7 @@ fn closest_with_newest(judge: Judge, chosen: [Swatch], before: ClosestPair?) -> 
 
 // Returns the position of the first candidate that's farthest from its nearest chosen colour.
 fn find_farthest(candidates: [Candidate]) -> Size {
-  candidates.find_max_by(candidate => candidate.nearest) else panic("grow counts the candidates")
+  candidates.find_max_by(candidate => candidate.nearest) else panic("the caller counted them")
 }
 
 // Returns the WCAG 2 contrast ratio of two colours, in either order. It goes from 1, for equal
@@ -186,4 +206,53 @@ pub spec fn Palette.has_grown_from(self, before: Palette, count: Int) -> Bool {
     and @chosen.size == before.chosen.size + count
     and (every i, swatch in before.chosen { i < @chosen.size and @chosen[i].color == swatch.color })
     and every color: Color { @copies_of(color) == before.copies_of(color) }
+}
+
+// Whether a candidate's saved distance is its least gap from any chosen colour.
+spec fn knows_its_nearest(judge: Judge, chosen: [Swatch], candidate: Candidate) -> Bool {
+  if chosen.is_empty() { return candidate.nearest == F64.infinity() }
+  (every swatch in chosen {
+    candidate.nearest <= judge.gap(swatch, candidate.swatch).distance
+  })
+    and any swatch in chosen {
+      candidate.nearest == judge.gap(swatch, candidate.swatch).distance
+    }
+}
+
+// Whether a colour is the first of the waiting candidates that are farthest from their nearest
+// chosen colour.
+pub spec fn Palette.is_next(self, color: Color) -> Bool {
+  any at, picked in @waiting {
+    picked.swatch.color == color
+      and (every other in @waiting { other.nearest <= picked.nearest })
+      and every earlier in 0..at { @waiting[earlier].nearest < picked.nearest }
+  }
+}
+
+// Whether a report is of a real pair, and no pair is closer with any vision that's allowed for.
+spec fn is_closest(judge: Judge, chosen: [Swatch], report: ClosestPair?) -> Bool {
+  pair = report else return chosen.size < 2
+  pair.earlier < pair.later < chosen.size
+    and judge.allows_for(pair.vision)
+    and pair.distance == judge.distance(chosen[pair.earlier], chosen[pair.later], pair.vision)
+    and every later in 0..chosen.size {
+      every earlier in 0..later {
+        pair.distance <= judge.gap(chosen[earlier], chosen[later]).distance
+      }
+    }
+}
+
+// The same, when the last colour has been compared with only some of the others.
+spec fn is_closest_so_far(judge: Judge, chosen: [Swatch], done: Int, report: ClosestPair?) -> Bool {
+  pair = report else return chosen.size <= 2 and done == 0
+  pair.earlier < pair.later < chosen.size
+    and judge.allows_for(pair.vision)
+    and pair.distance == judge.distance(chosen[pair.earlier], chosen[pair.later], pair.vision)
+    and every later in 0..chosen.size {
+      every earlier in 0..later {
+        if later < chosen.size - 1 or earlier < done {
+          pair.distance <= judge.gap(chosen[earlier], chosen[later]).distance
+        }
+      }
+    }
 }
