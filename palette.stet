@@ -138,12 +138,14 @@ pub fn Palette.add(edit self) -> Color fails RanOut {
 pub fn Palette.grow(edit self, count: Size) fails RanOut {
   claim fails == (count > (old self).remaining())
   claim if fails { identical(self, old self) } else { @has_grown_from(old self, count) }
+  claim if succeeds { identical(some(self), (old self).after_adding(count)) }
 
   if count > @remaining() { fail RanOut { wanted: count, remaining: @remaining() } }
   for done in 0..count {
     invariant @has_grown_from(old self, done)
+    invariant identical(some(self), (old self).after_adding(done))
 
-    @pick()
+    _ = @add()
   }
 }
 
@@ -255,4 +257,17 @@ spec fn is_closest_so_far(judge: Judge, chosen: [Swatch], done: Int, report: Clo
         }
       }
     }
+}
+
+// The palette after count calls of add, or none if one of them fails.
+pub spec fn Palette.after_adding(self, count: Int) -> Palette? {
+  if count <= 0 { return self }
+  (try @after_adding(count - 1)).with_one_more()
+}
+
+// A claim can't call add itself, since that edits the palette.
+fn Palette.with_one_more(self) -> Palette? {
+  var next = copy self
+  _ = next.add() catch _ { return none }
+  next
 }
