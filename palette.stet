@@ -106,6 +106,7 @@ pub fn Palette.new(
 
 // Returns the colours, in the order that they were chosen.
 pub fn Palette.colors(self) -> List<Color> {
+  claim result.size == @chosen.size and every i, color in result { color == @chosen[i].color }
   claim every color in result { contrast_ratio(color, @background) >= @min_contrast }
   claim every color in result { result.count(other => other == color) == 1 }
 
@@ -236,10 +237,11 @@ spec fn is_closest(judge: Judge, chosen: [Swatch], report: ClosestPair?) -> Bool
   pair = report else return chosen.size < 2
   pair.earlier < pair.later < chosen.size
     and judge.allows_for(pair.vision)
-    and pair.distance == judge.distance(chosen[pair.earlier], chosen[pair.later], pair.vision)
+    and pair.distance
+      == judge.color_distance(chosen[pair.earlier].color, chosen[pair.later].color, pair.vision)
     and every later in 0..chosen.size {
       every earlier in 0..later {
-        pair.distance <= judge.gap(chosen[earlier], chosen[later]).distance
+        judge.are_apart(chosen[earlier].color, chosen[later].color, pair.distance)
       }
     }
 }
@@ -249,11 +251,12 @@ spec fn is_closest_so_far(judge: Judge, chosen: [Swatch], done: Int, report: Clo
   pair = report else return chosen.size <= 2 and done == 0
   pair.earlier < pair.later < chosen.size
     and judge.allows_for(pair.vision)
-    and pair.distance == judge.distance(chosen[pair.earlier], chosen[pair.later], pair.vision)
+    and pair.distance
+      == judge.color_distance(chosen[pair.earlier].color, chosen[pair.later].color, pair.vision)
     and every later in 0..chosen.size {
       every earlier in 0..later {
         if later < chosen.size - 1 or earlier < done {
-          pair.distance <= judge.gap(chosen[earlier], chosen[later]).distance
+          judge.are_apart(chosen[earlier].color, chosen[later].color, pair.distance)
         }
       }
     }
@@ -270,4 +273,15 @@ fn Palette.with_one_more(self) -> Palette? {
   var next = copy self
   _ = next.add() catch _ { return none }
   next
+}
+
+pub spec fn Palette.allows_for(self, vision: Vision) -> Bool { @judge.allows_for(vision) }
+
+// Whether two colours are at least this far apart with every vision that's allowed for.
+pub spec fn Palette.are_apart(self, earlier: Color, later: Color, least: F64) -> Bool {
+  @judge.are_apart(earlier, later, least)
+}
+
+pub spec fn Palette.distance(self, earlier: Color, later: Color, vision: Vision) -> F64 {
+  @judge.color_distance(earlier, later, vision)
 }

@@ -66,16 +66,29 @@ pub spec fn Judge.allows_for(self, vision: Vision) -> Bool {
   vision == :ordinary or @deficiencies.has(vision)
 }
 
-pub fn Judge.distance(self, earlier: Swatch, later: Swatch, vision: Vision) -> Distance {
+fn Judge.distance(self, earlier: Swatch, later: Swatch, vision: Vision) -> Distance {
+  claim result == @color_distance(earlier.color, later.color, vision)
+
   @measure(earlier.seen_with(vision), later.seen_with(vision))
+}
+
+// The same distance, worked out from nothing but the colours.
+pub spec fn Judge.color_distance(self, earlier: Color, later: Color, vision: Vision) -> F64 {
+  @measure(Appearance.of(vision.simulate(earlier)), Appearance.of(vision.simulate(later)))
+}
+
+// Whether two colours are at least this far apart with every vision that's allowed for.
+pub spec fn Judge.are_apart(self, earlier: Color, later: Color, least: F64) -> Bool {
+  every vision: Vision {
+    if @allows_for(vision) { least <= @color_distance(earlier, later, vision) }
+  }
 }
 
 // Of visions that tie, this names the first in Vision's order.
 pub fn Judge.gap(self, earlier: Swatch, later: Swatch) -> Gap {
-  claim @allows_for(result.vision) and result.distance == @distance(earlier, later, result.vision)
-  claim every vision: Vision {
-    if @allows_for(vision) { result.distance <= @distance(earlier, later, vision) }
-  }
+  claim @allows_for(result.vision)
+  claim result.distance == @color_distance(earlier.color, later.color, result.vision)
+  claim @are_apart(earlier.color, later.color, result.distance)
 
   var least = Gap { distance: @distance(earlier, later, :ordinary), vision: :ordinary }
   for vision in @deficiencies {
