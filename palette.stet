@@ -275,8 +275,6 @@ fn Palette.with_one_more(self) -> Palette? {
   next
 }
 
-pub spec fn Palette.allows_for(self, vision: Vision) -> Bool { @judge.allows_for(vision) }
-
 // Whether two colours are at least this far apart with every vision that's allowed for.
 pub spec fn Palette.are_apart(self, earlier: Color, later: Color, least: F64) -> Bool {
   @judge.are_apart(earlier, later, least)

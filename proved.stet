@@ -73,7 +73,6 @@ pub proof fn no_pair_is_closer(request: Request, earlier: Size, later: Size, vie
       and built.are_apart(built.colors()[earlier], built.colors()[later], pair.distance)
   }
 
-  prove if request.build() returns built { built.allows_for(viewer) }
   prove if request.build() returns built {
     a = Appearance.of(viewer.simulate(built.colors()[earlier]))
     b = Appearance.of(viewer.simulate(built.colors()[later]))
