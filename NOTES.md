@@ -7,7 +7,8 @@
 - **Should colours be kept apart from the background by distance, as well as by contrast?** The spec
   measures each pick against chosen colours only, so here the background counts only for contrast.
 - **Should the contrast also hold under each simulated deficiency?** The spec asks for it "exactly as
-  returned", so here it's measured on the returned colour, for ordinary vision.
+  returned", so here it's measured on the returned colour, for ordinary vision. A dark red that
+  passes on a dark background is fainter with protanopia.
 
 ## Rules that must always hold
 1. Every colour that I get has the contrast that I asked for, exactly as I get it.
@@ -17,3 +18,11 @@
 4. I never get the same colour twice, or one that wasn't in my pool.
 5. I'm told when the suitable candidates run out, and only then, and my palette stays as it was.
 6. No two of my colours are closer, for any of my viewers, than the pair reported as the closest.
+
+## Other rules
+- If several pairs are closest, the report names the one that was completed first, and then the one
+  with the earliest colour.
+- If several visions tie for a pair, it names the first of ordinary, protanopia, deuteranopia,
+  tritanopia and achromatopsia. The order of the caller's list, and any repeats in it, don't matter.
+- A colour that's repeated in the pool counts once, at its first position.
+- A simulated colour is clipped to sRGB and rounded to 8 bits before it's compared.
