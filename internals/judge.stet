@@ -1,6 +1,5 @@
 // Judges how far apart two colours are, by the vision that makes them most alike.
 
-import arrays
 import colors { Color }
 import ./vision { Vision }
 
@@ -31,10 +30,12 @@ pub type Swatch { pub readonly color: Color, appearances: [Appearance; 5] }
 pub fn Swatch.of(color: Color) -> Swatch {
   claim result.color == color
 
-  Swatch {
-    color,
-    appearances: arrays.map(Vision.all, vision => Appearance.of(vision.simulate(color))),
+  var appearances = [Appearance.of(color); 5]
+  for vision in Vision.all {
+    appearances[Int(vision)] = Appearance.of(vision.simulate(color))
   }
+
+  Swatch { color, appearances }
 }
 
 pub fn Swatch.seen_with(self, vision: Vision) -> Appearance { @appearances[Int(vision)] }
