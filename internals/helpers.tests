@@ -8,3 +8,6 @@ pub fn css(text: Str) -> Color { colors.parse(text) else panic("a test misspelle
 pub data Rgb { red: u8, green: u8, blue: u8 }
 
 pub fn Rgb.color(self) -> Color { colors.rgb(@red, @green, @blue) }
+
+// Returns the 4,096 colours that can be written as #rgb.
+pub fn short_hex_colors() -> List<Color> { List.filled_by(4096, n => css("#{n.hex(3)}")) }
