@@ -18,6 +18,12 @@ test "contrast is from 1 to 21, in either order" (a: Rgb, b: Rgb) {
   expect contrast_ratio(a.color(), a.color()) == 1.0
 }
 
+test "contrast ignores alpha" (a: Rgb, b: Rgb, alpha: u8) {
+  opaque = contrast_ratio(a.color(), b.color())
+  expect contrast_ratio(a.color().with_alpha(alpha), b.color()) == opaque
+  expect contrast_ratio(a.color(), b.color().with_alpha(alpha)) == opaque
+}
+
 fn on_white(min_contrast: F64, deficiencies: [Vision], names: [Str]) -> Palette {
   Palette.new(css("white"), min_contrast, deficiencies, names.map(css))
 }

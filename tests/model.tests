@@ -3,7 +3,7 @@
 // their own.
 
 import colors { Color }
-import palette { Appearance, ClosestPair, Distance, Palette, RanOut, Vision }
+import palette { Appearance, ClosestPair, Distance, Palette, RanOut, Vision, contrast_ratio }
 import random
 import ../internals/helpers { Rgb }
 
@@ -51,6 +51,19 @@ fn wcag_luminance(color: Color) -> F64 {
   })
 
   0.2126 * parts[0] + 0.7152 * parts[1] + 0.0722 * parts[2]
+}
+
+// The proofs take contrast_ratio on trust, and a small error would let a faint colour through.
+test "contrast follows WCAG's formula, at every level of each channel" (background: Rgb) {
+  back = wcag_luminance(background.color()) + 0.05
+  for n in 0..256 {
+    level = u8(n)
+    for color in [colors.rgb(level, 0, 0), colors.rgb(0, level, 0), colors.rgb(0, 0, level)] {
+      front = wcag_luminance(color) + 0.05
+      expect contrast_ratio(color, background.color())
+        .is_near(max(front / back, back / front), 1e-12)
+    }
+  }
 }
 
 fn Request.has_contrast(self, color: Color) -> Bool {
