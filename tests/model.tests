@@ -3,7 +3,9 @@
 // their own.
 
 import colors { Color }
-import palette { Appearance, ClosestPair, Distance, Palette, RanOut, Vision, contrast_ratio }
+import palette {
+  Appearance, ClosestPair, Distance, Palette, RanOut, Vision, contrast_ratio, default_candidates,
+}
 import random
 import ../internals/helpers { Rgb }
 
@@ -91,10 +93,10 @@ fn Request.distance_to_nearest(self, chosen: [Color], color: Color) -> F64 {
   distances.min() else F64.infinity()
 }
 
-// Returns every suitable candidate, in the order that they're picked.
-fn Request.all_picks(self) -> List<Color> {
+// Returns the suitable candidates in the order that they're picked, up to a limit.
+fn Request.first_picks(self, limit: Size) -> List<Color> {
   var chosen = List<Color>()
-  loop {
+  while chosen.size < limit {
     var best: Color? = none, best_distance = -1.0
     for rgb in @candidates {
       color = rgb.color()
@@ -106,9 +108,11 @@ fn Request.all_picks(self) -> List<Color> {
       }
     }
 
-    pick = best else return chosen
+    pick = best else break
     chosen.push(pick)
   }
+
+  chosen
 }
 
 fn Request.check_every_pair(self, chosen: [Color]) -> ClosestPair? {
@@ -128,7 +132,7 @@ fn Request.check_every_pair(self, chosen: [Color]) -> ClosestPair? {
 type Count = Int where 0 <= it <= 6
 
 fn compare(request: Request, counts: [Count]) {
-  picks = request.all_picks()
+  picks = request.first_picks(request.candidates.size)
   var palette = request.start(), size = 0
   for count in counts {
     if size + count <= picks.size {
@@ -167,4 +171,22 @@ test "it agrees on a pool of 40 random colours" {
   }
 
   compare(request, [5, 3, 0, 6])
+}
+
+test "it agrees on the default candidates, on light, dark and grey backgrounds" {
+  level: u8 = each(255, 18, 119)
+  request = Request {
+    background: Rgb { red: level, green: level, blue: level },
+    contrast: 30,
+    deficiencies: [:protanopia, :deuteranopia, :tritanopia],
+    candidates: default_candidates.map(color => {
+      Rgb { red: color.red(), green: color.green(), blue: color.blue() }
+    }),
+    measure: :oklab,
+  }
+
+  var palette = Palette.new(request.background.color(), 3.0, request.deficiencies)
+  palette.grow(8)
+  expect palette.colors() == request.first_picks(8)
+  expect palette.closest_pair() == request.check_every_pair(palette.colors())
 }
