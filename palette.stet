@@ -127,6 +127,7 @@ pub fn Palette.closest_pair(self) -> ClosestPair? {
 // Adds one colour, and returns it.
 pub fn Palette.add(edit self) -> Color fails RanOut {
   claim fails == ((old self).remaining() == 0)
+  claim if fails RanOut(e) { e.wanted == 1 and e.remaining == 0 }
   claim if fails { identical(self, old self) } else { @colors() == (old self).colors() + [result] }
   claim if succeeds { (old self).is_next(result) }
 
@@ -138,6 +139,7 @@ pub fn Palette.add(edit self) -> Color fails RanOut {
 // Adds count more colours. If fewer than that remain, it fails and adds none.
 pub fn Palette.grow(edit self, count: Size) fails RanOut {
   claim fails == (count > (old self).remaining())
+  claim if fails RanOut(e) { e.wanted == count and e.remaining == (old self).remaining() }
   claim if fails { identical(self, old self) } else { @has_grown_from(old self, count) }
   claim if succeeds { identical(some(self), (old self).after_adding(count)) }
 

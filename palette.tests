@@ -59,6 +59,8 @@ test "running out is reported, and changes nothing" {
   var palette = on_white(3.0, [], ["black", "yellow", "blue", "black", "red"])
   palette.grow(1)
   expect palette.grow(3) fails RanOut { wanted: 3, remaining: 2 }
+  huge = 1 << 56
+  expect palette.grow(huge) fails RanOut { wanted: huge, remaining: 2 }
   expect palette.colors() == [css("black")]
 
   palette.grow(2)

@@ -26,6 +26,17 @@ test "translucent colours are refused" {
   expect suitable([css("red"), glass], css("white"), 3.0) fails :translucent_candidate(_)
 }
 
+test "a refusal holds the value at fault, which is the first if there are several" {
+  white = css("white")
+  mist = css("#ffffff80")
+  glass = css("#00000080")
+  expect suitable([], white, 0.5) fails :contrast_out_of_range(ratio) and ratio == 0.5
+  expect suitable([], mist, 3.0) fails :translucent_background(mist)
+
+  // mist is refused even though it's too faint to be picked.
+  expect suitable([white, mist, glass], white, 3.0) fails :translucent_candidate(mist)
+}
+
 test "each refusal names the value at fault" {
   glass = css("#00000080")
   expect "{SetupError.translucent_background(glass)}" == "the background #00000080 isn't opaque"
