@@ -3,6 +3,8 @@
 
 pub module
 
+must only panic explicitly
+
 import colors { Color }
 import ./internals/judge { Judge, Swatch }
 import ./internals/light
@@ -74,6 +76,8 @@ pub fn Palette.new(
   candidates: [Color] = default_candidates,
   take distance: fn(Appearance, Appearance) -> Distance = Appearance.oklab_distance,
 ) -> Palette fails SetupError {
+  claim never panics
+  claim terminates
   claim succeeds == pool.is_valid_setup(candidates, background, min_contrast)
   claim if succeeds {
     identical(result.judge, Judge.new(deficiencies, old distance))
@@ -106,6 +110,7 @@ pub fn Palette.new(
 
 // Returns the colours, in the order that they were chosen.
 pub fn Palette.colors(self) -> List<Color> {
+  claim never panics
   claim result.size == @chosen.size and every i, color in result { color == @chosen[i].color }
   claim every color in result { contrast_ratio(color, @background) >= @min_contrast }
   claim every color in result { result.count(other => other == color) == 1 }
@@ -119,6 +124,7 @@ pub fn Palette.remaining(self) -> Size { @waiting.size }
 // Returns none until there are two colours. Of pairs that tie, it's the one that was completed
 // first, and then the one with the earliest colour.
 pub fn Palette.closest_pair(self) -> ClosestPair? {
+  claim never panics
   claim is_closest(@judge, @chosen, result)
 
   @closest
@@ -126,6 +132,8 @@ pub fn Palette.closest_pair(self) -> ClosestPair? {
 
 // Adds one colour, and returns it.
 pub fn Palette.add(edit self) -> Color fails RanOut {
+  claim never panics except [judge.outside_oklab]
+  claim terminates
   claim fails == ((old self).remaining() == 0)
   claim if fails RanOut(e) { e.wanted == 1 and e.remaining == 0 }
   claim if fails { identical(self, old self) } else { @colors() == (old self).colors() + [result] }
@@ -138,6 +146,8 @@ pub fn Palette.add(edit self) -> Color fails RanOut {
 
 // Adds count more colours. If fewer than that remain, it fails and adds none.
 pub fn Palette.grow(edit self, count: Size) fails RanOut {
+  claim never panics except [judge.outside_oklab]
+  claim terminates
   claim fails == (count > (old self).remaining())
   claim if fails RanOut(e) { e.wanted == count and e.remaining == (old self).remaining() }
   claim if fails { identical(self, old self) } else { @has_grown_from(old self, count) }
@@ -187,12 +197,19 @@ fn closest_with_newest(judge: Judge, chosen: [Swatch], before: ClosestPair?) -> 
 
 // Returns the position of the first candidate that's farthest from its nearest chosen colour.
 fn find_farthest(candidates: [Candidate]) -> Size {
-  candidates.find_max_by(candidate => candidate.nearest) else panic("the caller counted them")
+  proved require candidates.size > 0
+  claim result < candidates.size
+
+  candidates.find_max_by(candidate => candidate.nearest) else never
 }
 
 // Returns the WCAG 2 contrast ratio of two colours, in either order. It goes from 1, for equal
 // luminance, to 21, for black and white. Alpha is ignored.
-pub fn contrast_ratio(a: Color, b: Color) -> F64 { light.contrast_ratio(a, b) }
+pub fn contrast_ratio(a: Color, b: Color) -> F64 {
+  claim never panics
+
+  light.contrast_ratio(a, b)
+}
 
 // The claims above are written in terms of these definitions, which are never compiled.
 

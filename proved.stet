@@ -41,7 +41,29 @@ fn look_up(distances: Map<(Color, Color), Distance>, a: Appearance, b: Appearanc
   distances.get((a.color, b.color)) else 0.0
 }
 
+spec fn Request.has_viewer(self, viewer: Vision) -> Bool {
+  viewer == :ordinary or @deficiencies.has(viewer)
+}
+
+spec fn Request.distance(self, earlier: Color, later: Color, viewer: Vision) -> F64 {
+  look_up(
+    @distances,
+    Appearance.of(viewer.simulate(earlier)),
+    Appearance.of(viewer.simulate(later)),
+  )
+}
+
 fn Request.build(self) -> Palette {
+  claim if succeeds {
+    every earlier: Color {
+      every later: Color {
+        every viewer: Vision {
+          result.distance(earlier, later, viewer) == @distance(earlier, later, viewer)
+        }
+      }
+    }
+  }
+
   distance = look_up(@distances, _, _)
   var built = Palette.new(@background, @min_contrast, @deficiencies, @candidates, distance)
   built.grow(@count)
@@ -61,22 +83,14 @@ pub proof fn colors_are_as_requested(request: Request) {
 // No viewer finds two colours more alike than the report says.
 pub proof fn no_pair_is_closer(request: Request, earlier: Size, later: Size, viewer: Vision) {
   require earlier < later < request.count
-  require viewer == :ordinary or request.deficiencies.has(viewer)
+  require request.has_viewer(viewer)
   claim if request.build() returns built {
-    a = Appearance.of(viewer.simulate(built.colors()[earlier]))
-    b = Appearance.of(viewer.simulate(built.colors()[later]))
-    built.closest_pair() is some(pair) and pair.distance <= look_up(request.distances, a, b)
+    built.closest_pair() is some(pair)
+      and pair.distance <= request.distance(built.colors()[earlier], built.colors()[later], viewer)
   }
 
   prove if request.build() returns built {
     built.closest_pair() is some(pair)
       and built.are_apart(built.colors()[earlier], built.colors()[later], pair.distance)
-  }
-
-  prove if request.build() returns built {
-    a = Appearance.of(viewer.simulate(built.colors()[earlier]))
-    b = Appearance.of(viewer.simulate(built.colors()[later]))
-    built.distance(built.colors()[earlier], built.colors()[later], viewer)
-      == look_up(request.distances, a, b)
   }
 }

@@ -18,7 +18,19 @@ pub fn Appearance.oklab_distance(self, other: Appearance) -> Distance {
   lightness = @lightness - other.lightness
   a = @a - other.a
   b = @b - other.b
-  (lightness * lightness + a * a + b * b).sqrt()
+  Distance.of((lightness * lightness + a * a + b * b).sqrt()) else outside_oklab(self, other)
+}
+
+// No colour has such a coordinate, but the prover can't follow Oklab's cube roots. So this is the
+// one panic that the proofs allow, and a test tries every colour that a palette can hold.
+pub fn outside_oklab(first: Appearance, second: Appearance) -> never {
+  proved require not (first.is_finite() and second.is_finite())
+
+  panic("an appearance has a coordinate that's infinite or NaN")
+}
+
+fn Appearance.is_finite(self) -> Bool {
+  @lightness.is_finite() and @a.is_finite() and @b.is_finite()
 }
 
 // A colour with its appearances, which cost far more to work out than to compare.

@@ -1,3 +1,4 @@
+import colors
 import ./helpers { Rgb, css }
 
 fn gap_between(a: Str, b: Str, deficiencies: [Vision]) -> Gap {
@@ -36,4 +37,20 @@ test "the order of the deficiencies doesn't decide a tie" {
 test "a colour is at no distance from itself" (rgb: Rgb, deficiencies: List<Vision>) {
   swatch = Swatch.of(rgb.color())
   expect Judge.new(deficiencies, Appearance.oklab_distance).gap(swatch, swatch).distance == 0.0
+}
+
+// This stands in for the one step that the proofs of no panics leave out.
+test "every opaque colour has finite Oklab coordinates" {
+  set_time_limit(120s)
+
+  var count = 0
+  for red in 0..256 {
+    for green in 0..256 {
+      for blue in 0..256 {
+        if Appearance.of(colors.rgb(u8(red), u8(green), u8(blue))).is_finite() { count += 1 }
+      }
+    }
+  }
+
+  expect count == 1 << 24
 }

@@ -13,6 +13,7 @@ pub type Vision = ordinary | protanopia | deuteranopia | tritanopia | achromatop
 
 // Returns roughly how a colour looks with this vision. Its alpha stays the same.
 pub fn Vision.simulate(self, color: Color) -> Color {
+  claim never panics
   claim result.alpha() == color.alpha()
 
   color_of(@simulate_light(light_of(color))).with_alpha(color.alpha())
