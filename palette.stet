@@ -45,18 +45,25 @@ pub data ClosestPair { earlier: Size, later: Size, distance: Distance, vision: V
 pub type Palette {
   pub readonly background: Color,
   pub readonly min_contrast: F64,
+  // The caller's pool, exactly as it was given. It's only for the claims, and takes no memory.
+  pub readonly candidates: ProofOnly<List<Color>>,
   judge: Judge,
   chosen: List<Swatch>,
   waiting: List<Candidate>,
   closest: ClosestPair?,
 }
-  // Each colour has enough contrast, and is there only once.
+  // Each candidate with enough contrast is there once, and no other colour is.
   claim every color: Color {
-    @copies_of(color) <= if contrast_ratio(color, @background) >= @min_contrast { 1 } else { 0 }
+    @copies_of(color) == if @is_suitable(color) { 1 } else { 0 }
   }
 
+  // The waiting candidates are in the caller's order, which decides ties.
+  claim are_in_order(@candidates, @waiting)
+
   // Neither the saved distances nor the saved pair is ever out of date.
-  claim every candidate in @waiting { knows_its_nearest(@judge, @chosen, candidate) }
+  claim every candidate in @waiting {
+    is_nearest(@judge, @chosen, candidate.swatch, candidate.nearest)
+  }
   claim is_closest(@judge, @chosen, @closest)
 
 // nearest is the distance to the nearest chosen colour. It's kept so that a pick only has to
@@ -87,6 +94,7 @@ pub fn Palette.new(
     result.colors().is_empty()
       and result.background == background
       and result.min_contrast == min_contrast
+      and result.candidates == candidates
   }
 
   // Exactly the candidates with enough contrast are there to be picked.
@@ -101,6 +109,7 @@ pub fn Palette.new(
   Palette {
     background,
     min_contrast,
+    candidates: proof_only(candidates),
     judge: Judge.new(deficiencies, distance),
     chosen: [],
     waiting: suitable.map(color => Candidate { swatch: Swatch.of(color), nearest: F64.infinity() }),
@@ -168,13 +177,27 @@ fn Palette.pick(edit self) {
   claim (old self).is_next(@chosen[@chosen.size - 1].color)
 
   picked = @waiting.remove(find_farthest(@waiting)).swatch
+  @chosen.push(picked)
   for edit candidate in @waiting {
-    distance = @judge.gap(picked, candidate.swatch).distance
-    if distance < candidate.nearest { candidate.nearest = distance }
+    candidate.nearest = nearest_with_newest(@judge, @chosen, candidate.swatch, candidate.nearest)
   }
 
-  @chosen.push(picked)
   @closest = closest_with_newest(@judge, @chosen, @closest)
+}
+
+// Returns a candidate's distance from its nearest chosen colour, given what that was before the
+// last colour was chosen.
+fn nearest_with_newest(
+  judge: Judge,
+  chosen: [Swatch],
+  swatch: Swatch,
+  before: Distance,
+) -> Distance {
+  proved require chosen.size > 0 and is_nearest(judge, chosen[..chosen.size - 1], swatch, before)
+  claim is_nearest(judge, chosen, swatch, result)
+
+  distance = judge.gap(chosen[chosen.size - 1], swatch).distance
+  if distance < before { distance } else { before }
 }
 
 // Returns the closest pair, given what it was before the last colour was chosen.
@@ -213,6 +236,19 @@ pub fn contrast_ratio(a: Color, b: Color) -> F64 {
 
 // The claims above are written in terms of these definitions, which are never compiled.
 
+pub spec fn Palette.is_suitable(self, color: Color) -> Bool {
+  @candidates.has(color) and contrast_ratio(color, @background) >= @min_contrast
+}
+
+spec fn are_in_order(candidates: [Color], waiting: [Candidate]) -> Bool {
+  every later in 0..waiting.size {
+    every earlier in 0..later {
+      pool.position(candidates, waiting[earlier].swatch.color)
+        < pool.position(candidates, waiting[later].swatch.color)
+    }
+  }
+}
+
 // Counts a colour among both the chosen colours and the waiting candidates.
 pub spec fn Palette.copies_of(self, color: Color) -> Int {
   @chosen.count(swatch => swatch.color == color)
@@ -223,6 +259,7 @@ pub spec fn Palette.copies_of(self, color: Color) -> Int {
 pub spec fn Palette.has_grown_from(self, before: Palette, count: Int) -> Bool {
   @background == before.background
     and identical(@min_contrast, before.min_contrast)
+    and @candidates == before.candidates
     and identical(@judge, before.judge)
     and @waiting.size == before.waiting.size - count
     and @chosen.size == before.chosen.size + count
@@ -230,15 +267,12 @@ pub spec fn Palette.has_grown_from(self, before: Palette, count: Int) -> Bool {
     and every color: Color { @copies_of(color) == before.copies_of(color) }
 }
 
-// Whether a candidate's saved distance is its least gap from any chosen colour.
-spec fn knows_its_nearest(judge: Judge, chosen: [Swatch], candidate: Candidate) -> Bool {
-  if chosen.is_empty() { return candidate.nearest == F64.infinity() }
-  (every swatch in chosen {
-    candidate.nearest <= judge.gap(swatch, candidate.swatch).distance
-  })
-    and any swatch in chosen {
-      candidate.nearest == judge.gap(swatch, candidate.swatch).distance
-    }
+// Whether a distance is a candidate's least gap from any chosen colour.
+spec fn is_nearest(judge: Judge, chosen: [Swatch], candidate: Swatch, distance: F64) -> Bool {
+  opaque
+  if chosen.is_empty() { return distance == F64.infinity() }
+  (every swatch in chosen { distance <= judge.gap(swatch, candidate).distance })
+    and any swatch in chosen { distance == judge.gap(swatch, candidate).distance }
 }
 
 // Whether a colour is the first of the waiting candidates that are farthest from their nearest

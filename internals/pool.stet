@@ -35,6 +35,14 @@ pub fn suitable(candidates: [Color], background: Color, min_contrast: F64) -> Li
     }
   }
 
+  claim if succeeds {
+    every i in 0..result.size {
+      every j in 0..i {
+        position(candidates, result[j]) < position(candidates, result[i])
+      }
+    }
+  }
+
   if not (1.0 <= min_contrast <= 21.0) { fail SetupError.contrast_out_of_range(min_contrast) }
 
   // A translucent colour's contrast depends on what's behind it, so none could be promised.
@@ -43,7 +51,30 @@ pub fn suitable(candidates: [Color], background: Color, min_contrast: F64) -> Li
     fail SetupError.translucent_candidate(color)
   }
 
-  Set.of(candidates.filter(color => contrast_ratio(color, background) >= min_contrast)).keys()
+  proof filter_keeps_order(candidates, color => contrast_ratio(color, background) >= min_contrast)
+  without_repeats(candidates.filter(color => contrast_ratio(color, background) >= min_contrast))
+}
+
+fn without_repeats(list: [Color]) -> List<Color> {
+  claim every color: Color { result.has(color) == list.has(color) }
+  claim every i in 0..result.size {
+    every j in 0..i { position(list, result[j]) < position(list, result[i]) }
+  }
+
+  Set.of(list).keys()
+}
+
+// Returns where a colour first appears, or the list's size if it doesn't.
+pub spec fn position(list: [Color], color: Color) -> Int { list.find(color) else list.size }
+
+proof fn filter_keeps_order(all: [Color], keeps: fn(Color) -> Bool) {
+  claim every a in all.filter(keeps) {
+    every b in all.filter(keeps) {
+      if position(all.filter(keeps), a) < position(all.filter(keeps), b) {
+        position(all, a) < position(all, b)
+      }
+    }
+  }
 }
 
 pub spec fn is_valid_setup(candidates: [Color], background: Color, min_contrast: F64) -> Bool {
