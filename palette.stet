@@ -62,8 +62,9 @@ pub type Palette {
 
   // Neither the saved distances nor the saved pair is ever out of date.
   claim every candidate in @waiting {
-    is_nearest(@judge, @chosen, candidate.swatch, candidate.nearest)
+    is_nearest(@judge, @chosen, candidate.swatch.color, candidate.nearest)
   }
+
   claim is_closest(@judge, @chosen, @closest)
 
 // nearest is the distance to the nearest chosen colour. It's kept so that a pick only has to
@@ -176,8 +177,12 @@ fn Palette.pick(edit self) {
   claim @has_grown_from(old self, 1)
   claim (old self).is_next(@chosen[@chosen.size - 1].color)
 
-  picked = @waiting.remove(find_farthest(@waiting)).swatch
+  at = find_farthest(@waiting)
+  proof farthest_is_next(self, at)
+
+  picked = @waiting.remove(at).swatch
   @chosen.push(picked)
+  prove identical(@chosen[..@chosen.size - 1], old @chosen)
   for edit candidate in @waiting {
     candidate.nearest = nearest_with_newest(@judge, @chosen, candidate.swatch, candidate.nearest)
   }
@@ -193,8 +198,9 @@ fn nearest_with_newest(
   swatch: Swatch,
   before: Distance,
 ) -> Distance {
-  proved require chosen.size > 0 and is_nearest(judge, chosen[..chosen.size - 1], swatch, before)
-  claim is_nearest(judge, chosen, swatch, result)
+  proved require chosen.size > 0
+    and is_nearest(judge, chosen[..chosen.size - 1], swatch.color, before)
+  claim is_nearest(judge, chosen, swatch.color, result)
 
   distance = judge.gap(chosen[chosen.size - 1], swatch).distance
   if distance < before { distance } else { before }
@@ -222,6 +228,7 @@ fn closest_with_newest(judge: Judge, chosen: [Swatch], before: ClosestPair?) -> 
 fn find_farthest(candidates: [Candidate]) -> Size {
   proved require candidates.size > 0
   claim result < candidates.size
+  claim is_first_farthest(candidates, result)
 
   candidates.find_max_by(candidate => candidate.nearest) else never
 }
@@ -267,22 +274,83 @@ pub spec fn Palette.has_grown_from(self, before: Palette, count: Int) -> Bool {
     and every color: Color { @copies_of(color) == before.copies_of(color) }
 }
 
-// Whether a distance is a candidate's least gap from any chosen colour.
-spec fn is_nearest(judge: Judge, chosen: [Swatch], candidate: Swatch, distance: F64) -> Bool {
+// Whether a distance is the least from any chosen colour to this one, with any vision that's
+// allowed for.
+spec fn is_nearest(judge: Judge, chosen: [Swatch], color: Color, distance: F64) -> Bool {
   opaque
   if chosen.is_empty() { return distance == F64.infinity() }
-  (every swatch in chosen { distance <= judge.gap(swatch, candidate).distance })
-    and any swatch in chosen { distance == judge.gap(swatch, candidate).distance }
+  (every swatch in chosen { judge.are_apart(swatch.color, color, distance) })
+    and any swatch in chosen {
+      any vision: Vision {
+        judge.allows_for(vision) and distance == judge.color_distance(swatch.color, color, vision)
+      }
+    }
 }
 
-// Whether a colour is the first of the waiting candidates that are farthest from their nearest
-// chosen colour.
+// Whether a colour is a candidate with enough contrast that hasn't been chosen.
+pub spec fn Palette.is_available(self, color: Color) -> Bool {
+  @is_suitable(color) and every swatch in @chosen { swatch.color != color }
+}
+
+// Whether a colour beats every other that's available. This speaks only of the caller's pool and
+// the chosen colours, and not of the waiting list or its saved distances.
 pub spec fn Palette.is_next(self, color: Color) -> Bool {
-  any at, picked in @waiting {
-    picked.swatch.color == color
-      and (every other in @waiting { other.nearest <= picked.nearest })
-      and every earlier in 0..at { @waiting[earlier].nearest < picked.nearest }
+  @is_available(color) and every rival: Color {
+    if @is_available(rival) and rival != color { @beats(color, rival) }
   }
+}
+
+// Whether winner is farther than rival from its nearest chosen colour, or as far and earlier in the
+// pool.
+pub spec fn Palette.beats(self, winner: Color, rival: Color) -> Bool {
+  opaque
+  is_earlier = pool.position(@candidates, winner) < pool.position(@candidates, rival)
+  any far: F64 {
+    any near: F64 {
+      @is_nearest(winner, far)
+        and @is_nearest(rival, near)
+        and (near < far or (near == far and is_earlier))
+    }
+  }
+}
+
+spec fn is_first_farthest(waiting: [Candidate], at: Int) -> Bool {
+  0 <= at < waiting.size
+    and (every other in waiting { other.nearest <= waiting[at].nearest })
+    and every earlier in 0..at { waiting[earlier].nearest < waiting[at].nearest }
+}
+
+proof fn farthest_is_next(palette: Palette, at: Size) {
+  require is_first_farthest(palette.waiting, at)
+  claim palette.is_next(palette.waiting[at].swatch.color)
+
+  winner = palette.waiting[at].swatch.color
+  prove palette.copies_of(winner) == 1
+  prove palette.is_available(winner)
+  prove every rival: Color {
+    if palette.is_available(rival) and rival != winner { palette.beats(winner, rival) }
+  } by {
+    farthest_beats(palette, at, rival)
+  }
+}
+
+proof fn farthest_beats(palette: Palette, at: Size, rival: Color) {
+  require is_first_farthest(palette.waiting, at)
+  require palette.is_available(rival), rival != palette.waiting[at].swatch.color
+  claim palette.beats(palette.waiting[at].swatch.color, rival)
+
+  prove palette.copies_of(rival) == 1
+  prove palette.chosen.count(swatch => swatch.color == rival) == 0
+
+  i = palette.waiting.find_where(other => other.swatch.color == rival) else never
+  prove identical(palette.waiting[i].swatch.color, rival)
+  prove is_nearest(palette.judge, palette.chosen, rival, palette.waiting[i].nearest)
+  prove is_nearest(
+    palette.judge,
+    palette.chosen,
+    palette.waiting[at].swatch.color,
+    palette.waiting[at].nearest,
+  )
 }
 
 // Whether a report is of a real pair, and no pair is closer with any vision that's allowed for.
@@ -335,4 +403,10 @@ pub spec fn Palette.are_apart(self, earlier: Color, later: Color, least: F64) ->
 
 pub spec fn Palette.distance(self, earlier: Color, later: Color, vision: Vision) -> F64 {
   @judge.color_distance(earlier, later, vision)
+}
+
+pub spec fn Palette.allows_for(self, vision: Vision) -> Bool { @judge.allows_for(vision) }
+
+pub spec fn Palette.is_nearest(self, color: Color, distance: F64) -> Bool {
+  is_nearest(@judge, @chosen, color, distance)
 }

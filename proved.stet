@@ -16,6 +16,18 @@ pub fn grow_in_two_steps(start: Palette, first: Size, second: Size) -> Bool {
   stepwise.colors() == at_once.colors()
 }
 
+// Growing by one picks the same colour as add. With the law above, that makes each colour of any
+// palette the one that add would have picked.
+pub fn grow_picks_as_add_does(start: Palette) -> Bool {
+  require start.remaining() > 0
+  claim succeeds and result
+
+  var grown = copy start, added = copy start
+  grown.grow(1)
+  pick = added.add()
+  grown.colors() == start.colors() + [pick]
+}
+
 proof fn counts_add_up(start: Palette, first: Int, second: Int) {
   require first >= 0, second >= 0
   claim if start.after_adding(first) is some(middle) {
@@ -53,16 +65,23 @@ spec fn Request.distance(self, earlier: Color, later: Color, viewer: Vision) -> 
   )
 }
 
-fn Request.build(self) -> Palette {
-  claim if succeeds {
-    every earlier: Color {
+// Whether a palette has this request's settings.
+spec fn Request.describes(self, built: Palette) -> Bool {
+  built.background == @background
+    and built.min_contrast == @min_contrast
+    and built.candidates == @candidates
+    and (every viewer: Vision { built.allows_for(viewer) == @has_viewer(viewer) })
+    and every earlier: Color {
       every later: Color {
         every viewer: Vision {
-          result.distance(earlier, later, viewer) == @distance(earlier, later, viewer)
+          built.distance(earlier, later, viewer) == @distance(earlier, later, viewer)
         }
       }
     }
-  }
+}
+
+fn Request.build(self) -> Palette {
+  claim if succeeds { @describes(result) }
 
   distance = look_up(@distances, _, _)
   var built = Palette.new(@background, @min_contrast, @deficiencies, @candidates, distance)
@@ -92,5 +111,85 @@ pub proof fn no_pair_is_closer(request: Request, earlier: Size, later: Size, vie
   prove if request.build() returns built {
     built.closest_pair() is some(pair)
       and built.are_apart(built.colors()[earlier], built.colors()[later], pair.distance)
+  }
+}
+
+// Whether a distance is the least from any of the chosen colours to another, for any viewer.
+spec fn Request.is_nearest(self, chosen: [Color], color: Color, least: F64) -> Bool {
+  opaque
+  if chosen.is_empty() { return least == F64.infinity() }
+  (every other in chosen {
+    every viewer: Vision {
+      if @has_viewer(viewer) { least <= @distance(other, color, viewer) }
+    }
+  })
+    and any other in chosen {
+      any viewer: Vision {
+        @has_viewer(viewer) and least == @distance(other, color, viewer)
+      }
+    }
+}
+
+fn next_color(palette: Palette) -> Color {
+  claim if succeeds { palette.is_next(result) }
+
+  var next = copy palette
+  next.add()
+}
+
+// No candidate that could have been picked is farther than the pick from its nearest chosen colour,
+// and none that's as far comes before it in the pool.
+pub proof fn no_better_candidate_is_passed_over(request: Request, at: Size) {
+  require at < request.candidates.size
+
+  spec rival = request.candidates[at]
+
+  require contrast_ratio(rival, request.background) >= request.min_contrast
+
+  claim if request.build() returns built
+      and next_color(built) returns pick
+      and not built.colors().has(rival)
+      and rival != pick {
+    any far: F64 {
+      any near: F64 {
+        request.is_nearest(built.colors(), pick, far)
+          and request.is_nearest(built.colors(), rival, near)
+          and (near < far or (near == far and request.candidates[..at].has(pick)))
+      }
+    }
+  }
+
+  if request.build() returns built
+      and next_color(built) returns pick
+      and not built.colors().has(rival)
+      and rival != pick {
+    prove built.is_available(rival)
+    prove built.beats(pick, rival)
+    prove every least: F64 {
+      if built.is_nearest(pick, least) { request.is_nearest(built.colors(), pick, least) }
+    } by {
+      nearest_agrees(request, built, pick, least)
+    }
+
+    prove every least: F64 {
+      if built.is_nearest(rival, least) { request.is_nearest(built.colors(), rival, least) }
+    } by {
+      nearest_agrees(request, built, rival, least)
+    }
+
+    unfold built.beats(pick, rival)
+  }
+}
+
+proof fn nearest_agrees(request: Request, built: Palette, color: Color, least: F64) {
+  require request.describes(built), built.is_nearest(color, least)
+  claim request.is_nearest(built.colors(), color, least)
+
+  unfold request.is_nearest(built.colors(), color, least)
+  prove every other in built.colors() { built.are_apart(other, color, least) }
+  prove built.colors().is_empty() or any other in built.colors() {
+    any viewer: Vision {
+      built.allows_for(viewer) and least == built.distance(other, color, viewer)
+    }
   }
 }
