@@ -292,6 +292,20 @@ pub spec fn Palette.is_available(self, color: Color) -> Bool {
   @is_suitable(color) and every swatch in @chosen { swatch.color != color }
 }
 
+// Every available colour counts toward remaining.
+pub proof fn Palette.has_room_for(self, wanted: [Color]) {
+  require wanted.all_distinct(color => color), every color in wanted { @is_available(color) }
+  claim wanted.size <= @remaining()
+
+  waiting = @waiting.map(candidate => candidate.swatch.color)
+  prove every color in wanted { waiting.has(color) } by {
+    prove @copies_of(color) == 1
+    prove @chosen.count(swatch => swatch.color == color) == 0
+  }
+
+  pigeonhole(wanted, color => color, waiting)
+}
+
 // Whether a colour beats every other that's available. This speaks only of the caller's pool and
 // the chosen colours, and not of the waiting list or its saved distances.
 pub spec fn Palette.is_next(self, color: Color) -> Bool {

@@ -1,7 +1,8 @@
 // Laws about several calls. This file is only here for its proofs, and users can't import it.
 
 import colors { Color }
-import ./palette { Appearance, Distance, Palette, Vision, contrast_ratio }
+import ./internals/judge
+import ./palette { Appearance, Distance, Palette, RanOut, SetupError, Vision, contrast_ratio }
 
 // Asking for some colours and then more gives the same palette as asking for them all at once.
 pub fn grow_in_two_steps(start: Palette, first: Size, second: Size) -> Bool {
@@ -80,21 +81,50 @@ spec fn Request.describes(self, built: Palette) -> Bool {
     }
 }
 
-fn Request.build(self) -> Palette {
+spec fn Request.is_valid(self) -> Bool {
+  1.0 <= @min_contrast <= 21.0
+    and @background.alpha() == 255
+    and every color in @candidates { color.alpha() == 255 }
+}
+
+spec fn Request.is_suitable(self, color: Color) -> Bool {
+  @candidates.has(color) and contrast_ratio(color, @background) >= @min_contrast
+}
+
+fn Request.start(self) -> Palette {
+  Palette.new(@background, @min_contrast, @deficiencies, @candidates, look_up(@distances, _, _))
+}
+
+// Every request gets its colours or a refusal, and a valid one can only be refused with RanOut.
+pub fn Request.build(self) -> Palette {
+  claim never panics except [judge.outside_oklab]
+  claim terminates
+  claim if @is_valid() { succeeds or fails RanOut(_) } else { fails SetupError(_) }
   claim if succeeds { @describes(result) }
 
-  distance = look_up(@distances, _, _)
-  var built = Palette.new(@background, @min_contrast, @deficiencies, @candidates, distance)
+  var built = @start()
   built.grow(@count)
   built
 }
 
-// Nobody gets too few colours, one that they didn't offer, or one that's too faint.
+// Nobody is told that the candidates ran out, if their pool has enough different suitable colours.
+pub fn enough_candidates_are_enough(request: Request, offered: [Color]) {
+  proved require request.is_valid() and request.count <= offered.size
+  proved require offered.all_distinct(color => color)
+  proved require every color in offered { request.is_suitable(color) }
+  claim succeeds
+
+  var built = request.start()
+  proof built.has_room_for(offered)
+  built.grow(request.count)
+}
+
+// Nobody gets too few colours, the same one twice, one that they didn't offer, or one that's too
+// faint.
 pub proof fn colors_are_as_requested(request: Request) {
   claim if request.build() returns built {
     built.colors().size == request.count and every color in built.colors() {
-      request.candidates.has(color)
-        and contrast_ratio(color, request.background) >= request.min_contrast
+      request.is_suitable(color) and built.colors().count(other => other == color) == 1
     }
   }
 }
@@ -108,9 +138,20 @@ pub proof fn no_pair_is_closer(request: Request, earlier: Size, later: Size, vie
       and pair.distance <= request.distance(built.colors()[earlier], built.colors()[later], viewer)
   }
 
+  prove if request.build() returns built { built.colors().size == request.count }
   prove if request.build() returns built {
     built.closest_pair() is some(pair)
       and built.are_apart(built.colors()[earlier], built.colors()[later], pair.distance)
+  }
+}
+
+// The report is of two real colours, as one of the viewers sees them.
+pub proof fn closest_pair_is_real(request: Request) {
+  claim if request.build() returns built and built.closest_pair() is some(pair) {
+    chosen = built.colors()
+    pair.earlier < pair.later < chosen.size
+      and request.has_viewer(pair.vision)
+      and pair.distance == request.distance(chosen[pair.earlier], chosen[pair.later], pair.vision)
   }
 }
 
