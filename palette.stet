@@ -182,7 +182,12 @@ fn Palette.pick(edit self) {
 
   picked = @waiting.remove(at).swatch
   @chosen.push(picked)
-  prove identical(@chosen[..@chosen.size - 1], old @chosen)
+
+  // No saved distance knows of the new colour yet.
+  prove every candidate in @waiting {
+    is_nearest(@judge, @chosen[..@chosen.size - 1], candidate.swatch.color, candidate.nearest)
+  }
+
   for edit candidate in @waiting {
     candidate.nearest = nearest_with_newest(@judge, @chosen, candidate.swatch, candidate.nearest)
   }
@@ -298,11 +303,6 @@ pub proof fn Palette.has_room_for(self, wanted: [Color]) {
   claim wanted.size <= @remaining()
 
   waiting = @waiting.map(candidate => candidate.swatch.color)
-  prove every color in wanted { waiting.has(color) } by {
-    prove @copies_of(color) == 1
-    prove @chosen.count(swatch => swatch.color == color) == 0
-  }
-
   pigeonhole(wanted, color => color, waiting)
 }
 
@@ -339,8 +339,6 @@ proof fn farthest_is_next(palette: Palette, at: Size) {
   claim palette.is_next(palette.waiting[at].swatch.color)
 
   winner = palette.waiting[at].swatch.color
-  prove palette.copies_of(winner) == 1
-  prove palette.is_available(winner)
   prove every rival: Color {
     if palette.is_available(rival) and rival != winner { palette.beats(winner, rival) }
   } by {
@@ -353,8 +351,8 @@ proof fn farthest_beats(palette: Palette, at: Size, rival: Color) {
   require palette.is_available(rival), rival != palette.waiting[at].swatch.color
   claim palette.beats(palette.waiting[at].swatch.color, rival)
 
+  // The rival is there once, and isn't chosen, so it's waiting.
   prove palette.copies_of(rival) == 1
-  prove palette.chosen.count(swatch => swatch.color == rival) == 0
 
   i = palette.waiting.find_where(other => other.swatch.color == rival) else never
   prove identical(palette.waiting[i].swatch.color, rival)

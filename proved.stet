@@ -226,7 +226,6 @@ proof fn nearest_agrees(request: Request, built: Palette, color: Color, least: F
   require request.describes(built), built.is_nearest(color, least)
   claim request.is_nearest(built.colors(), color, least)
 
-  unfold request.is_nearest(built.colors(), color, least)
   prove every other in built.colors() { built.are_apart(other, color, least) }
   prove built.colors().is_empty() or any other in built.colors() {
     any viewer: Vision {
