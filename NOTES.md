@@ -14,10 +14,12 @@
 1. Every colour that I get has the contrast that I asked for, exactly as I get it.
 2. My colours never change: asking for five and then three more gives the same as asking for eight.
 3. Each new colour is the candidate farthest from its nearest chosen colour, for whichever of my
-   viewers finds that pair most alike.
+   viewers finds that pair most alike. Of those that tie, it's the first in my pool.
 4. I never get the same colour twice, or one that wasn't in my pool.
 5. I'm told when the suitable candidates run out, and only then, and my palette stays as it was.
 6. No two of my colours are closer, for any of my viewers, than the pair reported as the closest.
+7. A valid request gets its colours or `RanOut`, and never a panic, unless my own distance function
+   panics.
 
 ## Other rules
 - If several pairs are closest, the report names the one that was completed first, and then the one
@@ -25,4 +27,6 @@
 - If several visions tie for a pair, it names the first of ordinary, protanopia, deuteranopia,
   tritanopia and achromatopsia. The order of the caller's list, and any repeats in it, don't matter.
 - A colour that's repeated in the pool counts once, at its first position.
-- A simulated colour is clipped to sRGB and rounded to 8 bits before it's compared.
+- A translucent candidate is refused even if it's too faint to be picked. The refusal names the first.
+- A simulated colour is clipped to sRGB and rounded to 8 bits before it's compared. It keeps its alpha.
+- `contrast_ratio` ignores alpha.

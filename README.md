@@ -75,17 +75,38 @@ A dozen colours from the default candidates take under 10 ms. Time and memory gr
 with all 16.7 million sRGB colours and every deficiency, they took 40 s and 3 GB.
 
 ## What's proved
-These hold for calls that return. They're proved for the default distance, and for one that's looked
-up in an arbitrary table, which stands in for your own function.
-- Every colour comes from the pool, appears once, and meets the ratio by `contrast_ratio`, exactly as
+- Every colour comes from your pool, appears once, and meets the ratio by `contrast_ratio`, exactly as
   it's returned.
 - Growing never changes an earlier colour, and two steps give the same colours as one.
-- Each pick is the first of the candidates that are farthest from their nearest chosen colour.
-- Every candidate with enough contrast is available. Growing fails exactly when too few remain, and
-  then changes nothing.
+- Each pick is the farthest from its nearest chosen colour, of all the candidates in your pool that
+  have enough contrast and aren't chosen yet. Of several that are as far, it's the first in your pool.
+- `Palette.new` fails exactly when the ratio is out of range or a colour is translucent.
+- Growing fails exactly when too few of the colours with enough contrast remain. It then changes
+  nothing, and `RanOut` says how many were wanted and how many remain.
 - The closest pair is a real pair at the reported distance under the reported vision, and no pair is
   closer under any vision that was allowed for.
+- A valid request gets its colours or `RanOut`. It doesn't hang, and doesn't panic, apart from the
+  two cases below.
+- `vision.simulate` keeps a colour's alpha.
 
-The formulas for contrast, the simulations and Oklab distance are only tested. So are the default
-candidates, the numbers in `RanOut`, and which pair and vision are reported in a tie. The tests also
-compare whole palettes with a slow model that checks every pair.
+proved.stet states the main rules in terms of the calls that you make.
+
+### Where the proofs stop
+- **The default distance checks on every call that it isn't NaN,** and panics if it is. That's the one
+  call of `panic` that `stet add` reports. It's proved to need an Oklab coordinate that's infinite or
+  NaN. That no colour in a palette has one is only tested, but on all 16.7 million of them.
+- **Your own distance function could panic or hang.** The proofs are for the default distance, and
+  for one that's looked up in an arbitrary table, which stands in for any function that returns.
+- They don't cover running out of memory.
+- They use `contrast_ratio`, `vision.simulate` and the Oklab distance as they are, so they'd still
+  hold if one of those formulas were wrong.
+
+### What's only tested
+- **The formulas.** Contrast is compared with WCAG's formula, and Oklab distance with published
+  coordinates. The simulations are compared with the paper's construction on all 4,096 `#rgb` colours,
+  but not with another program's.
+- **The default candidates:** exactly which they are, their order, and the first eight picks on
+  white, grey and dark backgrounds.
+- Which pair and vision are reported in a tie, and which value a `SetupError` names.
+
+The tests also compare whole palettes with a slow model that checks every pair.

@@ -40,7 +40,7 @@ proof fn counts_add_up(start: Palette, first: Int, second: Int) {
 
 // The laws below say what a user is safe from, using only the calls that a user makes.
 
-// A table can stand for any distance function, so they hold for a caller's own too.
+// A table can stand for any distance function that returns, so they hold for a caller's own too.
 pub data Request {
   background: Color,
   min_contrast: F64,
