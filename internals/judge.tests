@@ -5,6 +5,21 @@ fn gap_between(a: Str, b: Str, deficiencies: [Vision]) -> Gap {
   Judge.new(deficiencies, Appearance.oklab_distance).gap(Swatch.of(css(a)), Swatch.of(css(b)))
 }
 
+// A caller's distance function reads these, and a distance alone wouldn't show a wrong sign.
+test "an appearance has its colour's published Oklab coordinates" {
+  (name, lightness, a, b) = each(
+    ("red", 0.62796, 0.22486, 0.12585),
+    ("lime", 0.86644, -0.23389, 0.17950),
+    ("blue", 0.45201, -0.03246, -0.31153),
+  )
+
+  appearance = Appearance.of(css(name))
+  expect appearance.color == css(name)
+  expect appearance.lightness.is_near(lightness, 0.0001)
+  expect appearance.a.is_near(a, 0.0001)
+  expect appearance.b.is_near(b, 0.0001)
+}
+
 test "Oklab distances agree with the published coordinates" {
   expect gap_between("black", "white", []).distance.is_near(1.0, 0.0001)
 

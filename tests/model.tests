@@ -9,8 +9,9 @@ import palette {
 import random
 import ../internals/helpers { Rgb }
 
-// coarse ties often, lopsided depends on the order of its colours, and unbounded can be infinite.
-type Measure = oklab | coarse | lopsided | unbounded
+// coarse ties often, lopsided depends on the order of its colours, unbounded can be infinite, and
+// signed depends on each Oklab coordinate itself, and not just on the differences.
+type Measure = oklab | coarse | lopsided | unbounded | signed
 
 fn measure_by(measure: Measure, x: Appearance, y: Appearance) -> Distance {
   match measure {
@@ -21,6 +22,7 @@ fn measure_by(measure: Measure, x: Appearance, y: Appearance) -> Distance {
     :coarse => F64((Int(x.color.green()) - y.color.green()).abs() / 64)
     :lopsided => F64(2 * Int(x.color.red()) + y.color.blue())
     :unbounded => if x.color.blue() == y.color.blue() { 1.0 } else { F64.infinity() }
+    :signed => (x.lightness + 2.0 * x.a + 3.0 * x.b + y.lightness - y.a - 2.0 * y.b).abs()
   }
 }
 
