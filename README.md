@@ -85,8 +85,8 @@ with all 16.7 million sRGB colours and every deficiency, they took 40 s and 3 GB
   nothing, and `RanOut` says how many were wanted and how many remain.
 - The closest pair is a real pair at the reported distance under the reported vision, and no pair is
   closer under any vision that was allowed for.
-- A valid request gets its colours or `RanOut`. It doesn't hang, and doesn't panic, apart from the
-  two cases below.
+- A valid request gets its colours or `RanOut`. It doesn't hang or panic, unless the distance
+  function does (see below).
 - `vision.simulate` keeps a colour's alpha.
 
 proved.stet states the main rules in terms of the calls that you make.
@@ -94,17 +94,18 @@ proved.stet states the main rules in terms of the calls that you make.
 ### Where the proofs stop
 - **The default distance checks on every call that it isn't NaN,** and panics if it is. That's the one
   call of `panic` that `stet add` reports. It's proved to need an Oklab coordinate that's infinite or
-  NaN. That no colour in a palette has one is only tested, but on all 16.7 million of them.
+  NaN, as in an `Appearance` that you build by hand. That no real colour has one is only tested, but
+  on all 16.7 million of them.
 - **Your own distance function could panic or hang.** The proofs are for the default distance, and
   for one that's looked up in an arbitrary table, which stands in for any function that returns.
 - They don't cover running out of memory.
-- They use `contrast_ratio`, `vision.simulate` and the Oklab distance as they are, so they'd still
-  hold if one of those formulas were wrong.
+- They use `contrast_ratio`, `vision.simulate`, the conversion to an `Appearance` and the Oklab
+  distance as they are, so they'd still hold if one of those formulas were wrong.
 
 ### What's only tested
-- **The formulas.** Contrast is compared with WCAG's formula, and Oklab distance with published
-  coordinates. The simulations are compared with the paper's construction on all 4,096 `#rgb` colours,
-  but not with another program's.
+- **The formulas.** Contrast is compared with WCAG's formula, and Oklab's coordinates and distance
+  with published figures. The simulations are compared with the paper's construction on all 4,096
+  `#rgb` colours, but not with another program's.
 - **The default candidates:** exactly which they are, their order, and the first eight picks on
   white, grey and dark backgrounds.
 - Which pair and vision are reported in a tie, and which value a `SetupError` names.
