@@ -3,12 +3,18 @@
 ## Open questions
 - **Is a candidate still "suitable" if someone sees it as a colour that's already chosen?** The spec
   sets no least distance, so here it is. Such a candidate is picked only when nothing better is left,
-  and the closest pair then shows a distance of 0.
+  and the closest pair then shows a distance of 0. With achromatopsia, a pool of red and `#7f7f7f`
+  gives both. The default candidates get there at the 82nd colour, on white at 4.5 with every
+  deficiency. The alternative is `RanOut`, at 0 or at a least distance that the caller gives.
 - **Should colours be kept apart from the background by distance, as well as by contrast?** The spec
-  measures each pick against chosen colours only, so here the background counts only for contrast.
+  measures each pick against chosen colours only, so here the background counts only for contrast. On
+  white at a ratio of 1, with the three dichromacies, the third default colour is white. The
+  alternative is to treat the background as already chosen, which would change existing palettes.
 - **Should the contrast also hold under each simulated deficiency?** The spec asks for it "exactly as
-  returned", so here it's measured on the returned colour, for ordinary vision. A dark red that
-  passes on a dark background is fainter with protanopia.
+  returned", so here it's measured on the returned colour, for ordinary vision. On `#121212` at 3,
+  with the three dichromacies, the fifth default colour is `#bb2222`, which has 2.1 with protanopia.
+  On black at 4.5, a candidate can have as little as 2.75. The alternative is to require the ratio for
+  every viewer, which would leave fewer candidates and change existing palettes.
 
 ## Rules that must always hold
 1. Every colour that I get has the contrast that I asked for, exactly as I get it.

@@ -64,15 +64,19 @@ To keep the default candidates, leave them out and write `distance: lightness_on
 - **Each pick** is the candidate farthest from its nearest chosen colour, by whichever vision makes
   the pair most alike. That's greedy, so it may miss the best possible palette. No distance is too
   small to be picked, so look at `closest_pair()` if you ask for many colours.
+- **Contrast** is for ordinary vision, and may be lower with a deficiency. On `#121212`, `#bb2222`
+  meets a ratio of 3, but has 2.1 with protanopia. Only contrast keeps colours from the background,
+  so at a ratio of 1 the background itself can be picked.
 - **Ties** go to the earlier candidate. So the first colour is the first with enough contrast.
 - **Distance** is a straight line in Oklab, where black and white are 1 apart.
 - **The simulations** are Brettel, Viénot and Mollon's (1997), and for achromatopsia the grey of the
   same luminance. They're approximations, and only of each deficiency's complete form.
 - **The default candidates** are the 3,973 colours that can be written as `#rgb` and have an Oklab
-  lightness of at least 0.3, or are black. They're in order of distance from `#0066cc`.
+  lightness of at least 0.3, or are black. They're in order of distance from `#0066cc`. If your ratio
+  only allows very dark colours, as 15 does on white, that leaves just black, so pass your own pool.
 
-A dozen colours from the default candidates take under 10 ms. Time and memory grow with the pool:
-with all 16.7 million sRGB colours and every deficiency, they took 40 s and 3 GB.
+A dozen colours from the default candidates take 10 to 20 ms. Time and memory grow with the pool:
+with all 16.7 million sRGB colours and every deficiency, they took up to a minute, and 3 GB.
 
 ## What's proved
 - Every colour comes from your pool, appears once, and meets the ratio by `contrast_ratio`, exactly as
