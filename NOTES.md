@@ -1,31 +1,26 @@
 # Notes
 
 ## Open questions
-- **Is a candidate still "suitable" if someone sees it as a colour that's already chosen?** The spec
-  sets no least distance, so here it is. Such a candidate is picked only when nothing better is left,
-  and the closest pair then shows a distance of 0. With achromatopsia, a pool of red and `#7f7f7f`
-  gives both. The default candidates get there at the 82nd colour, on white at 4.5 with every
-  deficiency. The alternative is `RanOut`, at 0 or at a least distance that the caller gives.
-- **Should colours be kept apart from the background by distance, as well as by contrast?** The spec
-  measures each pick against chosen colours only, so here the background counts only for contrast. On
-  white at a ratio of 1, with the three dichromacies, the third default colour is white. The
-  alternative is to treat the background as already chosen, which would change existing palettes.
-- **Should the contrast also hold under each simulated deficiency?** The spec asks for it "exactly as
-  returned", so here it's measured on the returned colour, for ordinary vision. On `#121212` at 3,
-  with the three dichromacies, the fifth default colour is `#bb2222`, which has 2.1 with protanopia.
-  On black at 4.5, a candidate can have as little as 2.75. The alternative is to require the ratio for
-  every viewer, which would leave fewer candidates and change existing palettes.
+None.
 
 ## Rules that must always hold
-1. Every colour that I get has the contrast that I asked for, exactly as I get it.
-2. My colours never change: asking for five and then three more gives the same as asking for eight.
-3. Each new colour is the candidate farthest from its nearest chosen colour, for whichever of my
+1. Every colour in my palette has the contrast that I asked for, exactly as I get it. That's as WCAG
+   measures it, for ordinary vision.
+2. My colours never change: my starting colours come first, in my order, and asking for five and then
+   three more gives the same as asking for eight.
+3. Each pick is the candidate farthest from its nearest chosen or reserved colour, for whichever of my
    viewers finds that pair most alike. Of those that tie, it's the first in my pool.
-4. I never get the same colour twice, or one that wasn't in my pool.
-5. I'm told when the suitable candidates run out, and only then, and my palette stays as it was.
-6. No two of my colours are closer, for any of my viewers, than the pair reported as the closest.
+4. I never get the same colour twice, a reserved one, or a pick that wasn't in my pool.
+5. I'm told when the suitable candidates run out, and only then, and my palette stays as it was. The
+   number remaining is exactly how many more single additions would succeed.
+6. No two of my colours are closer, for any of my viewers, than the pair reported as the closest. That
+   covers my starting colours, and not the reserved ones.
 7. A valid request gets its colours or `RanOut`, and never a panic, unless my own distance function
    panics.
+8. No pick is ever closer than my least distance to another of my colours or to a reserved one, for
+   any of my viewers. Exactly that far is enough, and starting colours are exempt.
+9. If I save a palette's colours and start from them, with the other settings the same, it carries on
+   exactly as the original would: the same picks, closest pair and number remaining.
 
 ## Other rules
 - If several pairs are closest, the report names the one that was completed first, and then the one
@@ -36,3 +31,7 @@
 - A translucent candidate is refused even if it's too faint to be picked. The refusal names the first.
 - A simulated colour is clipped to sRGB and rounded to 8 bits before it's compared. It keeps its alpha.
 - `contrast_ratio` ignores alpha.
+- A least distance of -0 is the same as 0. An infinite one is accepted, and only an infinite distance
+  meets it.
+- If the caller's distance depends on the order of its colours, the least distance is measured in the
+  same order as for picks: the reserved or earlier colour first.
