@@ -77,12 +77,15 @@ type Candidate { swatch: Swatch, nearest: Distance }
 // first one with enough contrast.
 //
 // distance is given two colours as one kind of vision sees them, with the earlier chosen first.
+//
+// starting is the palette's first colours, which needn't be candidates. They count as chosen.
 pub fn Palette.new(
   background: Color,
   min_contrast: F64,
   deficiencies: [Vision],
   candidates: [Color] = default_candidates,
   take distance: fn(Appearance, Appearance) -> Distance = Appearance.oklab_distance,
+  starting: [Color] = [],
 ) -> Palette fails SetupError {
   claim never panics
   claim terminates
@@ -107,7 +110,9 @@ pub fn Palette.new(
   }
 
   suitable = pool.suitable(candidates, background, min_contrast)
-  Palette {
+  pool.check_starting(starting, background, min_contrast)
+
+  var palette = Palette {
     background,
     min_contrast,
     candidates: proof_only(candidates),
@@ -116,6 +121,9 @@ pub fn Palette.new(
     waiting: suitable.map(color => Candidate { swatch: Swatch.of(color), nearest: F64.infinity() }),
     closest: none,
   }
+
+  for color in starting { palette.choose(color, find_waiting(palette.waiting, color)) }
+  palette
 }
 
 // Returns the colours, in the order that they were chosen.
@@ -180,8 +188,16 @@ fn Palette.pick(edit self) {
   at = find_farthest(@waiting)
   proof farthest_is_next(self, at)
 
-  picked = @waiting.remove(at).swatch
-  @chosen.push(picked)
+  @choose(@waiting[at].swatch.color, at)
+}
+
+// Makes a colour the palette's next. at is its place among the waiting candidates, if it has one.
+//
+// Picks and starting colours both come through here, so a palette that's started from another's
+// colours ends up in the same state.
+fn Palette.choose(edit self, color: Color, at: Size?) {
+  if at is some(position) { _ = @waiting.remove(position) }
+  @chosen.push(Swatch.of(color))
 
   // No saved distance knows of the new colour yet.
   prove every candidate in @waiting {
@@ -227,6 +243,10 @@ fn closest_with_newest(judge: Judge, chosen: [Swatch], before: ClosestPair?) -> 
   }
 
   closest
+}
+
+fn find_waiting(waiting: [Candidate], color: Color) -> Size? {
+  waiting.find_where(candidate => candidate.swatch.color == color)
 }
 
 // Returns the position of the first candidate that's farthest from its nearest chosen colour.

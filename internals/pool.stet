@@ -1,4 +1,4 @@
-// Decides which candidates a palette may use.
+// Decides which colours a palette may use.
 
 import colors { Color }
 import ./judge { Appearance }
@@ -8,6 +8,9 @@ pub type SetupError =
   | contrast_out_of_range(F64)
   | translucent_background(Color)
   | translucent_candidate(Color)
+  | translucent_starting_color(Color)
+  | faint_starting_color(Color)
+  | repeated_starting_color(Color)
 
 SetupError is Shown {
   fn text(self) -> Text {
@@ -15,6 +18,9 @@ SetupError is Shown {
       :contrast_out_of_range(ratio) => "a contrast ratio goes from 1 to 21, so it can't be {ratio}"
       :translucent_background(color) => "the background {color} isn't opaque"
       :translucent_candidate(color) => "the candidate {color} isn't opaque"
+      :translucent_starting_color(color) => "the starting colour {color} isn't opaque"
+      :faint_starting_color(color) => "the starting colour {color} lacks the contrast"
+      :repeated_starting_color(color) => "the starting colour {color} is repeated"
     }
   }
 }
@@ -81,6 +87,18 @@ pub spec fn is_valid_setup(candidates: [Color], background: Color, min_contrast:
   1.0 <= min_contrast <= 21.0
     and background.alpha() == 255
     and every color in candidates { color.alpha() == 255 }
+}
+
+// Refuses the first starting colour that a palette can't hold.
+pub fn check_starting(starting: [Color], background: Color, min_contrast: F64) {
+  for at, color in starting {
+    if color.alpha() != 255 { fail SetupError.translucent_starting_color(color) }
+    if not (contrast_ratio(color, background) >= min_contrast) {
+      fail SetupError.faint_starting_color(color)
+    }
+
+    if starting[..at].has(color) { fail SetupError.repeated_starting_color(color) }
+  }
 }
 
 // Oklab puts the darkest colours much farther apart than they look on a screen, so a palette would

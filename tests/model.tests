@@ -34,17 +34,28 @@ data Request {
   deficiencies: List<Vision>,
   candidates: List<Rgb>,
   measure: Measure,
+  starting: List<Rgb> = [],
 }
+
+fn colors_of(list: [Rgb]) -> List<Color> { list.map(rgb => rgb.color()) }
 
 fn Request.min_contrast(self) -> F64 { F64(@contrast) / 10.0 }
 
 fn Request.start(self) -> Palette {
   background = @background.color()
-  candidates = @candidates.map(rgb => rgb.color())
+  candidates = colors_of(@candidates)
+  starting = colors_of(@starting)
   if @measure is :oklab {
-    Palette.new(background, @min_contrast(), @deficiencies, candidates)
+    Palette.new(background, @min_contrast(), @deficiencies, candidates, starting: starting)
   } else {
-    Palette.new(background, @min_contrast(), @deficiencies, candidates, measure_by(@measure, _, _))
+    Palette.new(
+      background,
+      @min_contrast(),
+      @deficiencies,
+      candidates,
+      measure_by(@measure, _, _),
+      starting,
+    )
   }
 }
 
@@ -95,9 +106,9 @@ fn Request.distance_to_nearest(self, chosen: [Color], color: Color) -> F64 {
   distances.min() else F64.infinity()
 }
 
-// Returns the suitable candidates in the order that they're picked, up to a limit.
+// Returns the starting colours, and then the picks in their order, up to a limit.
 fn Request.first_picks(self, limit: Size) -> List<Color> {
-  var chosen = List<Color>()
+  var chosen = colors_of(@starting)
   while chosen.size < limit {
     var best: Color? = none, best_distance = -1.0
     for rgb in @candidates {
@@ -134,9 +145,9 @@ fn Request.check_every_pair(self, chosen: [Color]) -> ClosestPair? {
 type Count = Int where 0 <= it <= 6
 
 fn compare(request: Request, counts: [Count]) {
-  picks = request.first_picks(request.candidates.size)
-  var palette = request.start(), size = 0
-  for count in counts {
+  picks = request.first_picks(request.starting.size + request.candidates.size)
+  var palette = request.start(), size = request.starting.size
+  for count in [0] + counts {
     if size + count <= picks.size {
       palette.grow(count)
       size += count
@@ -154,7 +165,19 @@ fn compare(request: Request, counts: [Count]) {
 }
 
 test "a palette agrees with the model, however it's grown" (request: Request, counts: List<Count>) {
-  compare(request, counts)
+  compare(Request { ..request, starting: [] }, counts)
+}
+
+// Generated starting colours are seldom all valid, or in the pool. This keeps those that are valid,
+// and adds about half to the pool.
+fn Request.made_valid(self) -> Request {
+  starting = Set.of(@starting).keys().filter(rgb => @has_contrast(rgb.color()))
+  candidates = @candidates + starting.filter(rgb => rgb.green % 2 == 0)
+  Request { ..self, candidates, starting }
+}
+
+test "it agrees when it's fitted around other colours" (request: Request, counts: List<Count>) {
+  compare(request.made_valid(), counts)
 }
 
 // Generated pools are small, and lean toward dark colours.
@@ -173,6 +196,7 @@ test "it agrees on a pool of 40 random colours" {
   }
 
   compare(request, [5, 3, 0, 6])
+  compare(Request { ..request, starting: candidates[..6] }.made_valid(), [5, 3, 0, 6])
 }
 
 test "it agrees on the default candidates, on light, dark and grey backgrounds" {
