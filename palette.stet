@@ -67,8 +67,8 @@ pub type Palette {
 
   claim is_closest(@judge, @chosen, @closest)
 
-// nearest is the distance to the nearest chosen colour. It's kept so that a pick only has to
-// compare each candidate with one new colour.
+// nearest is the distance to the nearest reserved or chosen colour. It's kept so that a pick only
+// has to compare each candidate with one new colour.
 type Candidate { swatch: Swatch, nearest: Distance }
 
 // Starts an empty palette. Ordinary vision is always allowed for, as well as the deficiencies.
@@ -79,6 +79,9 @@ type Candidate { swatch: Swatch, nearest: Distance }
 // distance is given two colours as one kind of vision sees them, with the earlier chosen first.
 //
 // starting is the palette's first colours, which needn't be candidates. They count as chosen.
+//
+// reserved is colours that mean something else. They're never picked and aren't among the palette's
+// colours, but picks are measured from them as if they'd been chosen before all the others.
 pub fn Palette.new(
   background: Color,
   min_contrast: F64,
@@ -86,6 +89,7 @@ pub fn Palette.new(
   candidates: [Color] = default_candidates,
   take distance: fn(Appearance, Appearance) -> Distance = Appearance.oklab_distance,
   starting: [Color] = [],
+  reserved: [Color] = [],
 ) -> Palette fails SetupError {
   claim never panics
   claim terminates
@@ -110,7 +114,8 @@ pub fn Palette.new(
   }
 
   suitable = pool.suitable(candidates, background, min_contrast)
-  pool.check_starting(starting, background, min_contrast)
+  pool.check_reserved(reserved)
+  pool.check_starting(starting, reserved, background, min_contrast)
 
   var palette = Palette {
     background,
@@ -122,6 +127,7 @@ pub fn Palette.new(
     closest: none,
   }
 
+  for color in reserved { palette.reserve(color) }
   for color in starting { palette.choose(color, find_waiting(palette.waiting, color)) }
   palette
 }
@@ -196,35 +202,24 @@ fn Palette.pick(edit self) {
 // Picks and starting colours both come through here, so a palette that's started from another's
 // colours ends up in the same state.
 fn Palette.choose(edit self, color: Color, at: Size?) {
-  if at is some(position) { _ = @waiting.remove(position) }
-  @chosen.push(Swatch.of(color))
-
-  // No saved distance knows of the new colour yet.
-  prove every candidate in @waiting {
-    is_nearest(@judge, @chosen[..@chosen.size - 1], candidate.swatch.color, candidate.nearest)
-  }
-
-  for edit candidate in @waiting {
-    candidate.nearest = nearest_with_newest(@judge, @chosen, candidate.swatch, candidate.nearest)
-  }
-
+  swatch = Swatch.of(color)
+  make_way(edit @waiting, @judge, swatch, at)
+  @chosen.push(swatch)
   @closest = closest_with_newest(@judge, @chosen, @closest)
 }
 
-// Returns a candidate's distance from its nearest chosen colour, given what that was before the
-// last colour was chosen.
-fn nearest_with_newest(
-  judge: Judge,
-  chosen: [Swatch],
-  swatch: Swatch,
-  before: Distance,
-) -> Distance {
-  proved require chosen.size > 0
-    and is_nearest(judge, chosen[..chosen.size - 1], swatch.color, before)
-  claim is_nearest(judge, chosen, swatch.color, result)
+fn Palette.reserve(edit self, color: Color) {
+  make_way(edit @waiting, @judge, Swatch.of(color), find_waiting(@waiting, color))
+}
 
-  distance = judge.gap(chosen[chosen.size - 1], swatch).distance
-  if distance < before { distance } else { before }
+// Takes a newly chosen or reserved colour out of the waiting candidates, if it's one of them, and
+// measures the rest from it.
+fn make_way(edit waiting: List<Candidate>, judge: Judge, newest: Swatch, at: Size?) {
+  if at is some(position) { _ = waiting.remove(position) }
+  for edit candidate in waiting {
+    distance = judge.gap(newest, candidate.swatch).distance
+    if distance < candidate.nearest { candidate.nearest = distance }
+  }
 }
 
 // Returns the closest pair, given what it was before the last colour was chosen.

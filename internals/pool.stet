@@ -8,9 +8,11 @@ pub type SetupError =
   | contrast_out_of_range(F64)
   | translucent_background(Color)
   | translucent_candidate(Color)
+  | translucent_reserved_color(Color)
   | translucent_starting_color(Color)
   | faint_starting_color(Color)
   | repeated_starting_color(Color)
+  | reserved_starting_color(Color)
 
 SetupError is Shown {
   fn text(self) -> Text {
@@ -18,9 +20,11 @@ SetupError is Shown {
       :contrast_out_of_range(ratio) => "a contrast ratio goes from 1 to 21, so it can't be {ratio}"
       :translucent_background(color) => "the background {color} isn't opaque"
       :translucent_candidate(color) => "the candidate {color} isn't opaque"
+      :translucent_reserved_color(color) => "the reserved colour {color} isn't opaque"
       :translucent_starting_color(color) => "the starting colour {color} isn't opaque"
       :faint_starting_color(color) => "the starting colour {color} lacks the contrast"
       :repeated_starting_color(color) => "the starting colour {color} is repeated"
+      :reserved_starting_color(color) => "the starting colour {color} is reserved"
     }
   }
 }
@@ -89,8 +93,14 @@ pub spec fn is_valid_setup(candidates: [Color], background: Color, min_contrast:
     and every color in candidates { color.alpha() == 255 }
 }
 
+pub fn check_reserved(reserved: [Color]) {
+  if reserved.first_where(color => color.alpha() != 255) is some(color) {
+    fail SetupError.translucent_reserved_color(color)
+  }
+}
+
 // Refuses the first starting colour that a palette can't hold.
-pub fn check_starting(starting: [Color], background: Color, min_contrast: F64) {
+pub fn check_starting(starting: [Color], reserved: [Color], background: Color, min_contrast: F64) {
   for at, color in starting {
     if color.alpha() != 255 { fail SetupError.translucent_starting_color(color) }
     if not (contrast_ratio(color, background) >= min_contrast) {
@@ -98,6 +108,7 @@ pub fn check_starting(starting: [Color], background: Color, min_contrast: F64) {
     }
 
     if starting[..at].has(color) { fail SetupError.repeated_starting_color(color) }
+    if reserved.has(color) { fail SetupError.reserved_starting_color(color) }
   }
 }
 

@@ -35,6 +35,7 @@ data Request {
   candidates: List<Rgb>,
   measure: Measure,
   starting: List<Rgb> = [],
+  reserved: List<Rgb> = [],
 }
 
 fn colors_of(list: [Rgb]) -> List<Color> { list.map(rgb => rgb.color()) }
@@ -45,8 +46,16 @@ fn Request.start(self) -> Palette {
   background = @background.color()
   candidates = colors_of(@candidates)
   starting = colors_of(@starting)
+  reserved = colors_of(@reserved)
   if @measure is :oklab {
-    Palette.new(background, @min_contrast(), @deficiencies, candidates, starting: starting)
+    Palette.new(
+      background,
+      @min_contrast(),
+      @deficiencies,
+      candidates,
+      starting: starting,
+      reserved: reserved,
+    )
   } else {
     Palette.new(
       background,
@@ -55,6 +64,7 @@ fn Request.start(self) -> Palette {
       candidates,
       measure_by(@measure, _, _),
       starting,
+      reserved,
     )
   }
 }
@@ -110,11 +120,12 @@ fn Request.distance_to_nearest(self, chosen: [Color], color: Color) -> F64 {
 fn Request.first_picks(self, limit: Size) -> List<Color> {
   var chosen = colors_of(@starting)
   while chosen.size < limit {
+    in_use = colors_of(@reserved) + chosen
     var best: Color? = none, best_distance = -1.0
     for rgb in @candidates {
       color = rgb.color()
-      if chosen.has(color) or not @has_contrast(color) { continue }
-      distance = @distance_to_nearest(chosen, color)
+      if in_use.has(color) or not @has_contrast(color) { continue }
+      distance = @distance_to_nearest(in_use, color)
       if distance > best_distance {
         best = color
         best_distance = distance
@@ -165,14 +176,15 @@ fn compare(request: Request, counts: [Count]) {
 }
 
 test "a palette agrees with the model, however it's grown" (request: Request, counts: List<Count>) {
-  compare(Request { ..request, starting: [] }, counts)
+  compare(Request { ..request, starting: [], reserved: [] }, counts)
 }
 
 // Generated starting colours are seldom all valid, or in the pool. This keeps those that are valid,
-// and adds about half to the pool.
+// and adds about half of them and of the reserved colours to the pool.
 fn Request.made_valid(self) -> Request {
-  starting = Set.of(@starting).keys().filter(rgb => @has_contrast(rgb.color()))
-  candidates = @candidates + starting.filter(rgb => rgb.green % 2 == 0)
+  starting =
+    Set.of(@starting).keys().filter(rgb => @has_contrast(rgb.color()) and not @reserved.has(rgb))
+  candidates = @candidates + (starting + @reserved).filter(rgb => rgb.green % 2 == 0)
   Request { ..self, candidates, starting }
 }
 
@@ -196,7 +208,9 @@ test "it agrees on a pool of 40 random colours" {
   }
 
   compare(request, [5, 3, 0, 6])
-  compare(Request { ..request, starting: candidates[..6] }.made_valid(), [5, 3, 0, 6])
+
+  fitted = Request { ..request, starting: candidates[..6], reserved: candidates[5..8] }
+  compare(fitted.made_valid(), [5, 3, 0, 6])
 }
 
 test "it agrees on the default candidates, on light, dark and grey backgrounds" {
