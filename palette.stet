@@ -45,6 +45,7 @@ pub data ClosestPair { earlier: Size, later: Size, distance: Distance, vision: V
 pub type Palette {
   pub readonly background: Color,
   pub readonly min_contrast: F64,
+  pub readonly min_distance: Distance,
   // The caller's pool, exactly as it was given. It's only for the claims, and takes no memory.
   pub readonly candidates: ProofOnly<List<Color>>,
   judge: Judge,
@@ -82,6 +83,9 @@ type Candidate { swatch: Swatch, nearest: Distance }
 //
 // reserved is colours that mean something else. They're never picked and aren't among the palette's
 // colours, but picks are measured from them as if they'd been chosen before all the others.
+//
+// min_distance is the least that a pick may be from any chosen or reserved colour, with any vision
+// that's allowed for. It doesn't apply to the starting colours.
 pub fn Palette.new(
   background: Color,
   min_contrast: F64,
@@ -90,6 +94,7 @@ pub fn Palette.new(
   take distance: fn(Appearance, Appearance) -> Distance = Appearance.oklab_distance,
   starting: [Color] = [],
   reserved: [Color] = [],
+  min_distance: F64 = 0.0,
 ) -> Palette fails SetupError {
   claim never panics
   claim terminates
@@ -114,12 +119,14 @@ pub fn Palette.new(
   }
 
   suitable = pool.suitable(candidates, background, min_contrast)
+  least = Distance.of(min_distance) else fail SetupError.distance_out_of_range(min_distance)
   pool.check_reserved(reserved)
   pool.check_starting(starting, reserved, background, min_contrast)
 
   var palette = Palette {
     background,
     min_contrast,
+    min_distance: least,
     candidates: proof_only(candidates),
     judge: Judge.new(deficiencies, distance),
     chosen: [],
@@ -142,8 +149,14 @@ pub fn Palette.colors(self) -> List<Color> {
   @chosen.map(swatch => swatch.color)
 }
 
-// Returns how many more colours can be added.
-pub fn Palette.remaining(self) -> Size { @waiting.size }
+// Returns how many more colours can be added. With a least distance, each pick can rule out other
+// candidates, so this takes as long as making all of those picks.
+pub fn Palette.remaining(self) -> Size {
+  if @min_distance == 0.0 { return @waiting.size }
+
+  var trial = copy self
+  trial.add_up_to(@waiting.size)
+}
 
 // Returns none until there are two colours. Of pairs that tie, it's the one that was completed
 // first, and then the one with the earliest colour.
@@ -163,9 +176,10 @@ pub fn Palette.add(edit self) -> Color fails RanOut {
   claim if fails { identical(self, old self) } else { @colors() == (old self).colors() + [result] }
   claim if succeeds { (old self).is_next(result) }
 
-  if @remaining() == 0 { fail RanOut { wanted: 1, remaining: 0 } }
-  @pick()
-  @chosen[@chosen.size - 1].color
+  at = @find_next() else fail RanOut { wanted: 1, remaining: 0 }
+  color = @waiting[at].swatch.color
+  @choose(color, at)
+  color
 }
 
 // Adds count more colours. If fewer than that remain, it fails and adds none.
@@ -177,24 +191,34 @@ pub fn Palette.grow(edit self, count: Size) fails RanOut {
   claim if fails { identical(self, old self) } else { @has_grown_from(old self, count) }
   claim if succeeds { identical(some(self), (old self).after_adding(count)) }
 
-  if count > @remaining() { fail RanOut { wanted: count, remaining: @remaining() } }
-  for done in 0..count {
-    invariant @has_grown_from(old self, done)
-    invariant identical(some(self), (old self).after_adding(done))
-
-    _ = @add()
+  if @min_distance == 0.0 {
+    if count > @waiting.size { fail RanOut { wanted: count, remaining: @waiting.size } }
+    _ = @add_up_to(count)
+  } else {
+    // Only making the picks shows whether there are enough, so they're made on a copy.
+    var trial = copy self
+    added = trial.add_up_to(count)
+    if added < count { fail RanOut { wanted: count, remaining: added } }
+    self = trial
   }
 }
 
-fn Palette.pick(edit self) {
-  proved require @waiting.size > 0
-  claim @has_grown_from(old self, 1)
-  claim (old self).is_next(@chosen[@chosen.size - 1].color)
+// Adds colours until it reaches the limit or runs out, and returns how many it added.
+fn Palette.add_up_to(edit self, limit: Size) -> Size {
+  for done in 0..limit {
+    _ = @add() catch _ { return done }
+  }
 
+  limit
+}
+
+// Returns the next pick's place among the waiting candidates, or none if they've run out.
+fn Palette.find_next(self) -> Size? {
+  if @waiting.is_empty() { return none }
   at = find_farthest(@waiting)
-  proof farthest_is_next(self, at)
 
-  @choose(@waiting[at].swatch.color, at)
+  // If even the farthest is too close, so are the rest.
+  if @waiting[at].nearest < @min_distance { none } else { at }
 }
 
 // Makes a colour the palette's next. at is its place among the waiting candidates, if it has one.

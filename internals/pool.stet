@@ -8,6 +8,7 @@ pub type SetupError =
   | contrast_out_of_range(F64)
   | translucent_background(Color)
   | translucent_candidate(Color)
+  | distance_out_of_range(F64)
   | translucent_reserved_color(Color)
   | translucent_starting_color(Color)
   | faint_starting_color(Color)
@@ -20,6 +21,7 @@ SetupError is Shown {
       :contrast_out_of_range(ratio) => "a contrast ratio goes from 1 to 21, so it can't be {ratio}"
       :translucent_background(color) => "the background {color} isn't opaque"
       :translucent_candidate(color) => "the candidate {color} isn't opaque"
+      :distance_out_of_range(distance) => "a least distance is 0 or more, so it can't be {distance}"
       :translucent_reserved_color(color) => "the reserved colour {color} isn't opaque"
       :translucent_starting_color(color) => "the starting colour {color} isn't opaque"
       :faint_starting_color(color) => "the starting colour {color} lacks the contrast"

@@ -27,6 +27,7 @@ fn measure_by(measure: Measure, x: Appearance, y: Appearance) -> Distance {
 }
 
 type Tenths = Int where 10 <= it <= 50
+type Spacing = Int where 0 <= it <= 4
 
 data Request {
   background: Rgb,
@@ -36,11 +37,21 @@ data Request {
   measure: Measure,
   starting: List<Rgb> = [],
   reserved: List<Rgb> = [],
+  spacing: Spacing = 0,
 }
 
 fn colors_of(list: [Rgb]) -> List<Color> { list.map(rgb => rgb.color()) }
 
 fn Request.min_contrast(self) -> F64 { F64(@contrast) / 10.0 }
+
+// A least distance on the measure's own scale. Those that give whole numbers can meet it exactly.
+fn Request.min_distance(self) -> F64 {
+  F64(@spacing) * match @measure {
+    :oklab | :signed => 0.04
+    :coarse | :unbounded => 1.0
+    :lopsided => 64.0
+  }
+}
 
 fn Request.start(self) -> Palette {
   background = @background.color()
@@ -55,6 +66,7 @@ fn Request.start(self) -> Palette {
       candidates,
       starting: starting,
       reserved: reserved,
+      min_distance: @min_distance(),
     )
   } else {
     Palette.new(
@@ -65,6 +77,7 @@ fn Request.start(self) -> Palette {
       measure_by(@measure, _, _),
       starting,
       reserved,
+      @min_distance(),
     )
   }
 }
@@ -126,7 +139,7 @@ fn Request.first_picks(self, limit: Size) -> List<Color> {
       color = rgb.color()
       if in_use.has(color) or not @has_contrast(color) { continue }
       distance = @distance_to_nearest(in_use, color)
-      if distance > best_distance {
+      if distance >= @min_distance() and distance > best_distance {
         best = color
         best_distance = distance
       }
@@ -176,7 +189,7 @@ fn compare(request: Request, counts: [Count]) {
 }
 
 test "a palette agrees with the model, however it's grown" (request: Request, counts: List<Count>) {
-  compare(Request { ..request, starting: [], reserved: [] }, counts)
+  compare(Request { ..request, starting: [], reserved: [], spacing: 0 }, counts)
 }
 
 // Generated starting colours are seldom all valid, or in the pool. This keeps those that are valid,
@@ -211,6 +224,7 @@ test "it agrees on a pool of 40 random colours" {
 
   fitted = Request { ..request, starting: candidates[..6], reserved: candidates[5..8] }
   compare(fitted.made_valid(), [5, 3, 0, 6])
+  compare(Request { ..fitted, spacing: 1 }.made_valid(), [5, 3, 0, 6])
 }
 
 test "it agrees on the default candidates, on light, dark and grey backgrounds" {

@@ -1,7 +1,7 @@
 // Tests the settings that fit a palette around the colours already in use.
 
 import colors { Color }
-import palette { Appearance, Distance, Palette, SetupError, Vision }
+import palette { Appearance, Distance, Palette, RanOut, SetupError, Vision }
 import ../internals/helpers { css }
 
 const dichromacies: List<Vision> = [:protanopia, :deuteranopia, :tritanopia]
@@ -10,8 +10,15 @@ const brand = "#1a73e8 #d93025 #188038"
 
 fn list_of(names: Str) -> List<Color> { names.words().map(css) }
 
-fn on_white(starting: Str = "", reserved: Str = "") -> Palette {
-  Palette.new(white, 3.0, dichromacies, starting: list_of(starting), reserved: list_of(reserved))
+fn on_white(starting: Str = "", reserved: Str = "", min_distance: F64 = 0.0) -> Palette {
+  Palette.new(
+    white,
+    3.0,
+    dichromacies,
+    starting: list_of(starting),
+    reserved: list_of(reserved),
+    min_distance: min_distance,
+  )
 }
 
 fn Palette.closest_in_words(self) -> Text {
@@ -84,6 +91,136 @@ test "a caller's distance gets the reserved colour first" {
   expect palette.add() == css("#f00")
 }
 
+test "a least distance limits how many remain, and growing by more adds nothing" {
+  var palette = on_white(min_distance: 0.1)
+  expect palette.remaining() == 10
+  expect palette.grow(11) fails RanOut { wanted: 11, remaining: 10 }
+  huge = 1 << 56
+  expect palette.grow(huge) fails RanOut { wanted: huge, remaining: 10 }
+  expect palette.colors().is_empty() and palette.closest_pair() is none
+
+  palette.grow(10)
+  expect palette.colors()
+    == list_of("#0066cc #000000 #ee6600 #771100 #002277 #995566 #aa88bb #6688ff #664488 #cc3300")
+  expect palette.add() fails RanOut { wanted: 1, remaining: 0 }
+}
+
+// Adds colours one at a time until they run out, and returns those that it added.
+fn Palette.add_the_rest(edit self) -> List<Color> {
+  var added = List<Color>()
+  loop {
+    color = @add() catch _ { return added }
+    added.push(color)
+  }
+}
+
+test "the three settings work together, and starting colours may be closer than the least distance" {
+  var palette = on_white(starting: brand, reserved: "#000000", min_distance: 0.1)
+  expect palette.remaining() == 5
+  expect palette.add_the_rest() == list_of("#440066 #aa88aa #0022bb #770000 #774477")
+
+  var resumed =
+    on_white(starting: "{brand} #440066 #aa88aa", reserved: "#000000", min_distance: 0.1)
+  expect resumed.remaining() == 3
+  expect resumed.add_the_rest() == list_of("#0022bb #770000 #774477")
+
+  expect on_white(starting: "#010101", reserved: "#000000", min_distance: 0.1).colors()
+    == list_of("#010101")
+}
+
+fn red_difference(a: Appearance, b: Appearance) -> Distance {
+  F64((Int(a.color.red()) - b.color.red()).abs())
+}
+
+test "exactly the least distance is far enough" {
+  pool = list_of("#000000 #320000 #640000 #c80000 #960000 #310000")
+  var at_50 = Palette.new(white, 1.0, [], pool, red_difference, min_distance: 50.0)
+  expect at_50.remaining() == 5
+  expect at_50.add_the_rest() == list_of("#000000 #c80000 #640000 #320000 #960000")
+
+  var at_51 = Palette.new(white, 1.0, [], pool, red_difference, min_distance: 51.0)
+  expect at_51.remaining() == 3
+  expect at_51.add_the_rest() == list_of("#000000 #c80000 #640000")
+}
+
+test "colours that look alike only count as running out under a least distance" {
+  pool = list_of("#ff0000 #7f7f7f")
+  expect Palette.new(white, 3.0, [:achromatopsia], pool).remaining() == 2
+  expect Palette.new(white, 3.0, [:achromatopsia], pool, min_distance: -0.0).remaining() == 2
+
+  var palette = Palette.new(white, 3.0, [:achromatopsia], pool, min_distance: 0.01)
+  expect palette.remaining() == 1
+  expect palette.add_the_rest() == list_of("#ff0000")
+
+  var without_red = Palette.new(
+    white,
+    3.0,
+    [:achromatopsia],
+    pool,
+    reserved: list_of("#ff0000"),
+    min_distance: 0.01,
+  )
+  expect without_red.remaining() == 0
+  expect without_red.add() fails RanOut { wanted: 1, remaining: 0 }
+}
+
+test "an infinite least distance leaves room for one colour, unless another is in use" {
+  expect on_white(min_distance: F64.infinity()).remaining() == 1
+  expect on_white(reserved: "white", min_distance: F64.infinity()).remaining() == 0
+}
+
+// Picking all of these would compare some 8 billion pairs, which is far past a test's time limit.
+test "starting and growing by a few doesn't work out how many remain" {
+  pool = List.filled_by(1 << 17, n => colors.rgb(u8(n >> 16), u8.wrap(n >> 8), u8.wrap(n)))
+  var palette = Palette.new(white, 1.0, [], pool, min_distance: 1e-9)
+  palette.grow(2)
+  _ = palette.add()
+  expect palette.colors().size == 3
+}
+
+test "a least distance that's negative or not a number is refused, before any reserved colour" {
+  wrong = each(-0.1, -F64.infinity(), F64.nan())
+  expect on_white(
+    starting: "#fbbc04",
+    reserved: "#00000080",
+    min_distance: wrong,
+  ) fails :distance_out_of_range(value) and value.bits() == wrong.bits()
+}
+
+test "the ratio, the background and the candidates are refused before any setting" {
+  glass = css("#00000080")
+  expect Palette.new(
+    glass,
+    0.5,
+    [],
+    [glass],
+    always_zero,
+    [glass],
+    [glass],
+    -1.0,
+  ) fails :contrast_out_of_range(_)
+  expect Palette.new(
+    glass,
+    3.0,
+    [],
+    [glass],
+    always_zero,
+    [glass],
+    [glass],
+    -1.0,
+  ) fails :translucent_background(_)
+  expect Palette.new(
+    white,
+    3.0,
+    [],
+    [glass],
+    always_zero,
+    [glass],
+    [glass],
+    -1.0,
+  ) fails :translucent_candidate(_)
+}
+
 test "the first translucent reserved colour is refused, before any starting colour" {
   expect on_white(
     starting: "#fbbc04",
@@ -122,4 +259,6 @@ test "each refusal of a setting names the value at fault" {
     == "the starting colour #d93025 is reserved"
   expect "{SetupError.translucent_reserved_color(css("#00000080"))}"
     == "the reserved colour #00000080 isn't opaque"
+  expect "{SetupError.distance_out_of_range(-0.1)}"
+    == "a least distance is 0 or more, so it can't be -0.1"
 }
