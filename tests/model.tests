@@ -205,6 +205,28 @@ test "it agrees when it's fitted around other colours" (request: Request, counts
   compare(request.made_valid(), counts)
 }
 
+fn rgb_of(color: Color) -> Rgb {
+  Rgb { red: color.red(), green: color.green(), blue: color.blue() }
+}
+
+test "a palette that's started from another's colours carries on as it would" (
+  generated: Request,
+  count: Count,
+) {
+  request = generated.made_valid()
+  var original = request.start()
+  original.grow(min(count, original.remaining()))
+
+  var resumed = Request { ..request, starting: original.colors().map(rgb_of) }.start()
+  loop {
+    expect resumed.colors() == original.colors()
+    expect resumed.closest_pair() == original.closest_pair()
+    expect resumed.remaining() == original.remaining()
+    if original.remaining() == 0 { break }
+    expect resumed.add() == original.add()
+  }
+}
+
 // Generated pools are small, and lean toward dark colours.
 test "it agrees on a pool of 40 random colours" {
   var rng = random.new(each(1, 2))
@@ -233,9 +255,7 @@ test "it agrees on the default candidates, on light, dark and grey backgrounds" 
     background: Rgb { red: level, green: level, blue: level },
     contrast: 30,
     deficiencies: [:protanopia, :deuteranopia, :tritanopia],
-    candidates: default_candidates.map(color => {
-      Rgb { red: color.red(), green: color.green(), blue: color.blue() }
-    }),
+    candidates: default_candidates.map(rgb_of),
     measure: :oklab,
   }
 
