@@ -46,24 +46,28 @@ pub type Palette {
   pub readonly background: Color,
   pub readonly min_contrast: F64,
   pub readonly min_distance: Distance,
-  // The caller's pool, exactly as it was given. It's only for the claims, and takes no memory.
+  // The caller's pool and reserved colours, exactly as they were given. They're only for the
+  // claims, and take no memory.
   pub readonly candidates: ProofOnly<List<Color>>,
+  pub readonly reserved: ProofOnly<List<Color>>,
   judge: Judge,
   chosen: List<Swatch>,
   waiting: List<Candidate>,
   closest: ClosestPair?,
 }
-  // Each candidate with enough contrast is there once, and no other colour is.
+  // Each suitable candidate and each starting colour is there once, and no other colour is.
   claim every color: Color {
-    @copies_of(color) == if @is_suitable(color) { 1 } else { 0 }
+    @copies_of(color) == if @is_suitable(color) or @has_chosen(color) { 1 } else { 0 }
   }
+
+  claim every swatch in @chosen { @may_hold(swatch.color) }
 
   // The waiting candidates are in the caller's order, which decides ties.
   claim are_in_order(@candidates, @waiting)
 
   // Neither the saved distances nor the saved pair is ever out of date.
   claim every candidate in @waiting {
-    is_nearest(@judge, @chosen, candidate.swatch.color, candidate.nearest)
+    is_nearest(@judge, @in_use(), candidate.swatch.color, candidate.nearest)
   }
 
   claim is_closest(@judge, @chosen, @closest)
@@ -96,25 +100,35 @@ pub fn Palette.new(
   reserved: [Color] = [],
   min_distance: F64 = 0.0,
 ) -> Palette fails SetupError {
-  claim never panics
+  claim never panics except [judge.outside_oklab]
   claim terminates
-  claim succeeds == pool.is_valid_setup(candidates, background, min_contrast)
+  claim succeeds
+    == (pool.is_valid_setup(candidates, background, min_contrast)
+      and min_distance >= 0.0
+      and (every color in reserved { color.alpha() == 255 })
+      and pool.is_valid_start(starting, reserved, background, min_contrast))
+
   claim if succeeds {
     identical(result.judge, Judge.new(deficiencies, old distance))
   }
 
   claim if succeeds {
-    result.colors().is_empty()
+    result.colors() == starting
       and result.background == background
       and result.min_contrast == min_contrast
+      and result.min_distance == min_distance
       and result.candidates == candidates
+      and result.reserved == reserved
   }
 
-  // Exactly the candidates with enough contrast are there to be picked.
+  // Besides the starting colours, exactly the unreserved candidates with enough contrast are there.
   claim if succeeds {
     every color: Color {
       (result.copies_of(color) > 0)
-        == (candidates.has(color) and contrast_ratio(color, background) >= min_contrast)
+        == (starting.has(color)
+          or (candidates.has(color)
+            and contrast_ratio(color, background) >= min_contrast
+            and not reserved.has(color)))
     }
   }
 
@@ -128,14 +142,29 @@ pub fn Palette.new(
     min_contrast,
     min_distance: least,
     candidates: proof_only(candidates),
+    reserved: proof_only([]),
     judge: Judge.new(deficiencies, distance),
     chosen: [],
     waiting: suitable.map(color => Candidate { swatch: Swatch.of(color), nearest: F64.infinity() }),
     closest: none,
   }
 
-  for color in reserved { palette.reserve(color) }
-  for color in starting { palette.choose(color, find_waiting(palette.waiting, color)) }
+  spec bare = palette
+  for done, color in reserved {
+    invariant palette.has_settings_of(bare) and palette.chosen.is_empty()
+    invariant palette.reserved == reserved[..done]
+
+    palette.reserve(color)
+  }
+
+  for done, color in starting {
+    invariant palette.has_settings_of(bare) and palette.reserved == reserved
+    invariant palette.chosen.size == done
+      and every i in 0..done { palette.chosen[i].color == starting[i] }
+
+    palette.choose(color, find_waiting(palette.waiting, color))
+  }
+
   palette
 }
 
@@ -152,6 +181,10 @@ pub fn Palette.colors(self) -> List<Color> {
 // Returns how many more colours can be added. With a least distance, each pick can rule out other
 // candidates, so this takes as long as making all of those picks.
 pub fn Palette.remaining(self) -> Size {
+  claim never panics except [judge.outside_oklab]
+  claim terminates
+  claim result == @room()
+
   if @min_distance == 0.0 { return @waiting.size }
 
   var trial = copy self
@@ -171,10 +204,15 @@ pub fn Palette.closest_pair(self) -> ClosestPair? {
 pub fn Palette.add(edit self) -> Color fails RanOut {
   claim never panics except [judge.outside_oklab]
   claim terminates
-  claim fails == ((old self).remaining() == 0)
+  claim fails == ((old self).room() == 0)
   claim if fails RanOut(e) { e.wanted == 1 and e.remaining == 0 }
   claim if fails { identical(self, old self) } else { @colors() == (old self).colors() + [result] }
-  claim if succeeds { (old self).is_next(result) }
+  claim if succeeds {
+    (old self).is_next(result) and (old self).is_far_enough(result)
+  }
+
+  claim if succeeds { @has_grown_from(old self, 1) }
+  claim if succeeds { identical(some(self), (old self).with_one_more()) }
 
   at = @find_next() else fail RanOut { wanted: 1, remaining: 0 }
   color = @waiting[at].swatch.color
@@ -186,8 +224,8 @@ pub fn Palette.add(edit self) -> Color fails RanOut {
 pub fn Palette.grow(edit self, count: Size) fails RanOut {
   claim never panics except [judge.outside_oklab]
   claim terminates
-  claim fails == (count > (old self).remaining())
-  claim if fails RanOut(e) { e.wanted == count and e.remaining == (old self).remaining() }
+  claim fails == (count > (old self).room())
+  claim if fails RanOut(e) { e.wanted == count and e.remaining == (old self).room() }
   claim if fails { identical(self, old self) } else { @has_grown_from(old self, count) }
   claim if succeeds { identical(some(self), (old self).after_adding(count)) }
 
@@ -205,7 +243,14 @@ pub fn Palette.grow(edit self, count: Size) fails RanOut {
 
 // Adds colours until it reaches the limit or runs out, and returns how many it added.
 fn Palette.add_up_to(edit self, limit: Size) -> Size {
+  claim result == min(limit, (old self).room())
+  claim @has_grown_from(old self, result)
+  claim identical(some(self), (old self).after_adding(result))
+
   for done in 0..limit {
+    invariant @has_grown_from(old self, done)
+    invariant identical(some(self), (old self).after_adding(done))
+
     _ = @add() catch _ { return done }
   }
 
@@ -214,8 +259,18 @@ fn Palette.add_up_to(edit self, limit: Size) -> Size {
 
 // Returns the next pick's place among the waiting candidates, or none if they've run out.
 fn Palette.find_next(self) -> Size? {
+  claim if result is some(at) {
+    at < @waiting.size
+      and @is_next(@waiting[at].swatch.color)
+      and @is_far_enough(@waiting[at].swatch.color)
+  }
+
+  claim if @min_distance == 0.0 { (result is none) == @waiting.is_empty() }
+
   if @waiting.is_empty() { return none }
   at = find_farthest(@waiting)
+  proof farthest_is_next(self, at)
+  proof nearest_decides(self, @waiting[at].swatch.color, @waiting[at].nearest)
 
   // If even the farthest is too close, so are the rest.
   if @waiting[at].nearest < @min_distance { none } else { at }
@@ -226,24 +281,101 @@ fn Palette.find_next(self) -> Size? {
 // Picks and starting colours both come through here, so a palette that's started from another's
 // colours ends up in the same state.
 fn Palette.choose(edit self, color: Color, at: Size?) {
+  proved require @may_hold(color) and not @has_chosen(color)
+  proved require is_place_of(@waiting, color, at)
+  claim @has_settings_of(old self) and @reserved == old @reserved
+  claim @chosen.size == old @chosen.size + 1 and @chosen[@chosen.size - 1].color == color
+  claim every i, swatch in old @chosen { @chosen[i].color == swatch.color }
+  claim @waiting.size == old @waiting.size - Int(at is not none)
+
+  prove copies_waiting(@waiting, color) == Int(at is not none)
+
   swatch = Swatch.of(color)
-  make_way(edit @waiting, @judge, swatch, at)
+  make_way(edit @waiting, @judge, swatch, at, proof_only(@in_use()))
   @chosen.push(swatch)
+  prove identical(in_use(@reserved, @chosen), (old self).in_use() + [color])
+
+  prove every other: Color {
+    (any each in @chosen { each.color == other })
+      == ((old self).has_chosen(other) or other == color)
+  }
+
+  prove every other: Color {
+    @chosen.count(each => each.color == other)
+      == (old @chosen).count(each => each.color == other) + Int(other == color)
+  }
+
   @closest = closest_with_newest(@judge, @chosen, @closest)
 }
 
 fn Palette.reserve(edit self, color: Color) {
-  make_way(edit @waiting, @judge, Swatch.of(color), find_waiting(@waiting, color))
+  proved require @chosen.is_empty()
+  claim @has_settings_of(old self) and @chosen.is_empty()
+  claim @reserved == old @reserved + [color]
+
+  make_way(
+    edit @waiting,
+    @judge,
+    Swatch.of(color),
+    find_waiting(@waiting, color),
+    proof_only(@in_use()),
+  )
+  prove copies_waiting(@waiting, color) == 0
+  @reserved = proof_only(@reserved + [color])
+  prove every other: Color {
+    @reserved.has(other) == ((old @reserved).has(other) or other == color)
+  }
+
+  prove identical(in_use(@reserved, @chosen), (old self).in_use() + [color])
 }
 
 // Takes a newly chosen or reserved colour out of the waiting candidates, if it's one of them, and
 // measures the rest from it.
-fn make_way(edit waiting: List<Candidate>, judge: Judge, newest: Swatch, at: Size?) {
+fn make_way(
+  edit waiting: List<Candidate>,
+  judge: Judge,
+  newest: Swatch,
+  at: Size?,
+  others: ProofOnly<List<Color>>,
+) {
+  proved require is_place_of(waiting, newest.color, at)
+  proved require every candidate in waiting {
+    is_nearest(judge, others, candidate.swatch.color, candidate.nearest)
+  }
+
+  claim every candidate in waiting {
+    is_nearest(judge, others + [newest.color], candidate.swatch.color, candidate.nearest)
+  }
+
+  claim waiting.size == old waiting.size - Int(at is not none)
+  claim every i, candidate in waiting {
+    candidate.swatch.color
+      == (old waiting)[if at is some(gone) and gone <= i { i + 1 } else { i }].swatch.color
+  }
+
+  claim every color: Color {
+    copies_waiting(waiting, color)
+      == copies_waiting(old waiting, color) - Int(at is not none and color == newest.color)
+  }
+
   if at is some(position) { _ = waiting.remove(position) }
   for edit candidate in waiting {
-    distance = judge.gap(newest, candidate.swatch).distance
-    if distance < candidate.nearest { candidate.nearest = distance }
+    candidate.nearest = nearest_with_newest(judge, newest, candidate, others)
   }
+}
+
+// Returns a candidate's distance from its nearest colour, once newest joins the others.
+fn nearest_with_newest(
+  judge: Judge,
+  newest: Swatch,
+  candidate: Candidate,
+  others: ProofOnly<List<Color>>,
+) -> Distance {
+  proved require is_nearest(judge, others, candidate.swatch.color, candidate.nearest)
+  claim is_nearest(judge, others + [newest.color], candidate.swatch.color, result)
+
+  distance = judge.gap(newest, candidate.swatch).distance
+  if distance < candidate.nearest { distance } else { candidate.nearest }
 }
 
 // Returns the closest pair, given what it was before the last colour was chosen.
@@ -288,7 +420,33 @@ pub fn contrast_ratio(a: Color, b: Color) -> F64 {
 // The claims above are written in terms of these definitions, which are never compiled.
 
 pub spec fn Palette.is_suitable(self, color: Color) -> Bool {
-  @candidates.has(color) and contrast_ratio(color, @background) >= @min_contrast
+  @candidates.has(color) and @may_hold(color)
+}
+
+// What's asked of starting colours and picks alike.
+pub spec fn Palette.may_hold(self, color: Color) -> Bool {
+  contrast_ratio(color, @background) >= @min_contrast and not @reserved.has(color)
+}
+
+pub spec fn Palette.has_chosen(self, color: Color) -> Bool {
+  any swatch in @chosen { swatch.color == color }
+}
+
+// The colours that picks are measured from.
+pub spec fn Palette.in_use(self) -> [Color] { in_use(@reserved, @chosen) }
+
+spec fn in_use(reserved: [Color], chosen: [Swatch]) -> [Color] {
+  reserved + chosen.map(swatch => swatch.color)
+}
+
+// Whether a colour keeps the least distance from every colour in use.
+pub spec fn Palette.is_far_enough(self, color: Color) -> Bool {
+  every other in @in_use() { @are_apart(other, color, @min_distance) }
+}
+
+spec fn is_place_of(waiting: [Candidate], color: Color, at: Size?) -> Bool {
+  position = at else return every candidate in waiting { candidate.swatch.color != color }
+  position < waiting.size and waiting[position].swatch.color == color
 }
 
 spec fn are_in_order(candidates: [Color], waiting: [Candidate]) -> Bool {
@@ -302,58 +460,69 @@ spec fn are_in_order(candidates: [Color], waiting: [Candidate]) -> Bool {
 
 // Counts a colour among both the chosen colours and the waiting candidates.
 pub spec fn Palette.copies_of(self, color: Color) -> Int {
-  @chosen.count(swatch => swatch.color == color)
-    + @waiting.count(candidate => candidate.swatch.color == color)
+  @chosen.count(swatch => swatch.color == color) + copies_waiting(@waiting, color)
+}
+
+spec fn copies_waiting(waiting: [Candidate], color: Color) -> Int {
+  waiting.count(candidate => candidate.swatch.color == color)
+}
+
+// This leaves out the reserved colours, which Palette.new adds one at a time.
+pub spec fn Palette.has_settings_of(self, other: Palette) -> Bool {
+  @background == other.background
+    and identical(@min_contrast, other.min_contrast)
+    and identical(@min_distance, other.min_distance)
+    and @candidates == other.candidates
+    and identical(@judge, other.judge)
 }
 
 // Whether count candidates have moved to the end of the chosen colours, with the settings the same.
 pub spec fn Palette.has_grown_from(self, before: Palette, count: Int) -> Bool {
-  @background == before.background
-    and identical(@min_contrast, before.min_contrast)
-    and @candidates == before.candidates
-    and identical(@judge, before.judge)
+  @has_settings_of(before)
+    and @reserved == before.reserved
+    and @room() == before.room() - count
     and @waiting.size == before.waiting.size - count
     and @chosen.size == before.chosen.size + count
     and (every i, swatch in before.chosen { i < @chosen.size and @chosen[i].color == swatch.color })
     and every color: Color { @copies_of(color) == before.copies_of(color) }
 }
 
-// Whether a distance is the least from any chosen colour to this one, with any vision that's
+// Whether a distance is the least from any of the others to this colour, with any vision that's
 // allowed for.
-spec fn is_nearest(judge: Judge, chosen: [Swatch], color: Color, distance: F64) -> Bool {
+spec fn is_nearest(judge: Judge, others: [Color], color: Color, distance: F64) -> Bool {
   opaque
-  if chosen.is_empty() { return distance == F64.infinity() }
-  (every swatch in chosen { judge.are_apart(swatch.color, color, distance) })
-    and any swatch in chosen {
-      any vision: Vision {
-        judge.allows_for(vision) and distance == judge.color_distance(swatch.color, color, vision)
-      }
+  if others.is_empty() { return distance == F64.infinity() }
+  (every other in others { judge.are_apart(other, color, distance) }) and any other in others {
+    any vision: Vision {
+      judge.allows_for(vision) and distance == judge.color_distance(other, color, vision)
     }
+  }
 }
 
-// Whether a colour is a candidate with enough contrast that hasn't been chosen.
+// Whether a colour is a candidate with enough contrast that isn't reserved or chosen.
 pub spec fn Palette.is_available(self, color: Color) -> Bool {
   @is_suitable(color) and every swatch in @chosen { swatch.color != color }
 }
 
-// Every available colour counts toward remaining.
+// With no least distance, every available colour counts toward remaining.
 pub proof fn Palette.has_room_for(self, wanted: [Color]) {
+  require @min_distance == 0.0
   require wanted.all_distinct(color => color), every color in wanted { @is_available(color) }
-  claim wanted.size <= @remaining()
+  claim wanted.size <= @room()
 
   waiting = @waiting.map(candidate => candidate.swatch.color)
   pigeonhole(wanted, color => color, waiting)
 }
 
 // Whether a colour beats every other that's available. This speaks only of the caller's pool and
-// the chosen colours, and not of the waiting list or its saved distances.
+// the colours in use, and not of the waiting list or its saved distances.
 pub spec fn Palette.is_next(self, color: Color) -> Bool {
   @is_available(color) and every rival: Color {
     if @is_available(rival) and rival != color { @beats(color, rival) }
   }
 }
 
-// Whether winner is farther than rival from its nearest chosen colour, or as far and earlier in the
+// Whether winner is farther than rival from its nearest colour in use, or as far and earlier in the
 // pool.
 pub spec fn Palette.beats(self, winner: Color, rival: Color) -> Bool {
   opaque
@@ -365,6 +534,13 @@ pub spec fn Palette.beats(self, winner: Color, rival: Color) -> Bool {
         and (near < far or (near == far and is_earlier))
     }
   }
+}
+
+proof fn nearest_decides(palette: Palette, color: Color, nearest: F64) {
+  require palette.is_nearest(color, nearest)
+  claim palette.is_far_enough(color) == (nearest >= palette.min_distance)
+
+  unfold is_nearest(palette.judge, palette.in_use(), color, nearest)
 }
 
 spec fn is_first_farthest(waiting: [Candidate], at: Int) -> Bool {
@@ -395,10 +571,10 @@ proof fn farthest_beats(palette: Palette, at: Size, rival: Color) {
 
   i = palette.waiting.find_where(other => other.swatch.color == rival) else never
   prove identical(palette.waiting[i].swatch.color, rival)
-  prove is_nearest(palette.judge, palette.chosen, rival, palette.waiting[i].nearest)
+  prove is_nearest(palette.judge, palette.in_use(), rival, palette.waiting[i].nearest)
   prove is_nearest(
     palette.judge,
-    palette.chosen,
+    palette.in_use(),
     palette.waiting[at].swatch.color,
     palette.waiting[at].nearest,
   )
@@ -440,10 +616,23 @@ pub spec fn Palette.after_adding(self, count: Int) -> Palette? {
   (try @after_adding(count - 1)).with_one_more()
 }
 
+// How many more calls of add would succeed.
+pub spec fn Palette.room(self) -> Int {
+  decreases @waiting.size
+  claim 0 <= result <= @waiting.size
+
+  if @min_distance == 0.0 { return @waiting.size }
+  next = @with_one_more() else return 0
+  1 + next.room()
+}
+
 // A claim can't call add itself, since that edits the palette.
 fn Palette.with_one_more(self) -> Palette? {
+  claim if result is some(next) { next.waiting.size == @waiting.size - 1 }
+
+  at = try @find_next()
   var next = copy self
-  _ = next.add() catch _ { return none }
+  next.choose(@waiting[at].swatch.color, at)
   next
 }
 
@@ -459,5 +648,5 @@ pub spec fn Palette.distance(self, earlier: Color, later: Color, vision: Vision)
 pub spec fn Palette.allows_for(self, vision: Vision) -> Bool { @judge.allows_for(vision) }
 
 pub spec fn Palette.is_nearest(self, color: Color, distance: F64) -> Bool {
-  is_nearest(@judge, @chosen, color, distance)
+  is_nearest(@judge, @in_use(), color, distance)
 }

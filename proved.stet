@@ -47,6 +47,9 @@ pub data Request {
   deficiencies: List<Vision>,
   candidates: List<Color>,
   distances: Map<(Color, Color), Distance>,
+  starting: List<Color>,
+  reserved: List<Color>,
+  min_distance: F64,
   count: Size,
 }
 
@@ -70,7 +73,9 @@ spec fn Request.distance(self, earlier: Color, later: Color, viewer: Vision) -> 
 spec fn Request.describes(self, built: Palette) -> Bool {
   built.background == @background
     and built.min_contrast == @min_contrast
+    and built.min_distance == @min_distance
     and built.candidates == @candidates
+    and built.reserved == @reserved
     and (every viewer: Vision { built.allows_for(viewer) == @has_viewer(viewer) })
     and every earlier: Color {
       every later: Color {
@@ -84,15 +89,32 @@ spec fn Request.describes(self, built: Palette) -> Bool {
 spec fn Request.is_valid(self) -> Bool {
   1.0 <= @min_contrast <= 21.0
     and @background.alpha() == 255
-    and every color in @candidates { color.alpha() == 255 }
+    and (every color in @candidates { color.alpha() == 255 })
+    and @min_distance >= 0.0
+    and (every color in @reserved { color.alpha() == 255 })
+    and (every color in @starting { color.alpha() == 255 and @may_hold(color) })
+    and @starting.all_distinct(color => color)
+}
+
+spec fn Request.may_hold(self, color: Color) -> Bool {
+  contrast_ratio(color, @background) >= @min_contrast and not @reserved.has(color)
 }
 
 spec fn Request.is_suitable(self, color: Color) -> Bool {
-  @candidates.has(color) and contrast_ratio(color, @background) >= @min_contrast
+  @candidates.has(color) and @may_hold(color)
 }
 
 fn Request.start(self) -> Palette {
-  Palette.new(@background, @min_contrast, @deficiencies, @candidates, look_up(@distances, _, _))
+  Palette.new(
+    @background,
+    @min_contrast,
+    @deficiencies,
+    @candidates,
+    look_up(@distances, _, _),
+    @starting,
+    @reserved,
+    @min_distance,
+  )
 }
 
 // Every request gets its colours or a refusal, and a valid one can only be refused with RanOut.
@@ -107,11 +129,16 @@ pub fn Request.build(self) -> Palette {
   built
 }
 
-// Nobody is told that the candidates ran out, if their pool has enough different suitable colours.
+// With no least distance, nobody is told that the candidates ran out, if their pool has enough
+// different suitable colours besides those that they start from.
 pub fn enough_candidates_are_enough(request: Request, offered: [Color]) {
   proved require request.is_valid() and request.count <= offered.size
+  proved require request.min_distance == 0.0
   proved require offered.all_distinct(color => color)
-  proved require every color in offered { request.is_suitable(color) }
+  proved require every color in offered {
+    request.is_suitable(color) and not request.starting.has(color)
+  }
+
   claim succeeds
 
   var built = request.start()
@@ -119,26 +146,33 @@ pub fn enough_candidates_are_enough(request: Request, offered: [Color]) {
   built.grow(request.count)
 }
 
-// Nobody gets too few colours, the same one twice, one that they didn't offer, or one that's too
-// faint.
+// Nobody gets too few colours, the same one twice, one that they didn't offer, one that they
+// reserved, or one that's too faint. Their starting colours come first, in their order.
 pub proof fn colors_are_as_requested(request: Request) {
   claim if request.build() returns built {
-    built.colors().size == request.count and every color in built.colors() {
-      request.is_suitable(color) and built.colors().count(other => other == color) == 1
-    }
+    built.colors().size == request.starting.size + request.count
+      and (every at, color in request.starting { built.colors()[at] == color })
+      and every color in built.colors() {
+        (request.candidates.has(color) or request.starting.has(color))
+          and request.may_hold(color)
+          and built.colors().count(other => other == color) == 1
+      }
   }
 }
 
 // No viewer finds two colours more alike than the report says.
 pub proof fn no_pair_is_closer(request: Request, earlier: Size, later: Size, viewer: Vision) {
-  require earlier < later < request.count
+  require earlier < later < request.starting.size + request.count
   require request.has_viewer(viewer)
   claim if request.build() returns built {
     built.closest_pair() is some(pair)
       and pair.distance <= request.distance(built.colors()[earlier], built.colors()[later], viewer)
   }
 
-  prove if request.build() returns built { built.colors().size == request.count }
+  prove if request.build() returns built {
+    built.colors().size == request.starting.size + request.count
+  }
+
   prove if request.build() returns built {
     built.closest_pair() is some(pair)
       and built.are_apart(built.colors()[earlier], built.colors()[later], pair.distance)
@@ -155,16 +189,17 @@ pub proof fn closest_pair_is_real(request: Request) {
   }
 }
 
-// Whether a distance is the least from any of the chosen colours to another, for any viewer.
+// Whether a distance is the least from any reserved or chosen colour to another, for any viewer.
 spec fn Request.is_nearest(self, chosen: [Color], color: Color, least: F64) -> Bool {
   opaque
-  if chosen.is_empty() { return least == F64.infinity() }
-  (every other in chosen {
+  others = @reserved + chosen
+  if others.is_empty() { return least == F64.infinity() }
+  (every other in others {
     every viewer: Vision {
       if @has_viewer(viewer) { least <= @distance(other, color, viewer) }
     }
   })
-    and any other in chosen {
+    and any other in others {
       any viewer: Vision {
         @has_viewer(viewer) and least == @distance(other, color, viewer)
       }
@@ -178,14 +213,14 @@ fn next_color(palette: Palette) -> Color {
   next.add()
 }
 
-// No candidate that could have been picked is farther than the pick from its nearest chosen colour,
-// and none that's as far comes before it in the pool.
+// No candidate that could have been picked is farther than the pick from its nearest reserved or
+// chosen colour, and none that's as far comes before it in the pool.
 pub proof fn no_better_candidate_is_passed_over(request: Request, at: Size) {
   require at < request.candidates.size
 
   spec rival = request.candidates[at]
 
-  require contrast_ratio(rival, request.background) >= request.min_contrast
+  require request.may_hold(rival)
 
   claim if request.build() returns built
       and next_color(built) returns pick
@@ -226,8 +261,9 @@ proof fn nearest_agrees(request: Request, built: Palette, color: Color, least: F
   require request.describes(built), built.is_nearest(color, least)
   claim request.is_nearest(built.colors(), color, least)
 
-  prove every other in built.colors() { built.are_apart(other, color, least) }
-  prove built.colors().is_empty() or any other in built.colors() {
+  prove identical(request.reserved + built.colors(), built.in_use())
+  prove every other in built.in_use() { built.are_apart(other, color, least) }
+  prove built.in_use().is_empty() or any other in built.in_use() {
     any viewer: Vision {
       built.allows_for(viewer) and least == built.distance(other, color, viewer)
     }

@@ -96,6 +96,8 @@ pub spec fn is_valid_setup(candidates: [Color], background: Color, min_contrast:
 }
 
 pub fn check_reserved(reserved: [Color]) {
+  claim succeeds == every color in reserved { color.alpha() == 255 }
+
   if reserved.first_where(color => color.alpha() != 255) is some(color) {
     fail SetupError.translucent_reserved_color(color)
   }
@@ -103,6 +105,8 @@ pub fn check_reserved(reserved: [Color]) {
 
 // Refuses the first starting colour that a palette can't hold.
 pub fn check_starting(starting: [Color], reserved: [Color], background: Color, min_contrast: F64) {
+  claim succeeds == is_valid_start(starting, reserved, background, min_contrast)
+
   for at, color in starting {
     if color.alpha() != 255 { fail SetupError.translucent_starting_color(color) }
     if not (contrast_ratio(color, background) >= min_contrast) {
@@ -111,6 +115,20 @@ pub fn check_starting(starting: [Color], reserved: [Color], background: Color, m
 
     if starting[..at].has(color) { fail SetupError.repeated_starting_color(color) }
     if reserved.has(color) { fail SetupError.reserved_starting_color(color) }
+  }
+}
+
+pub spec fn is_valid_start(
+  starting: [Color],
+  reserved: [Color],
+  background: Color,
+  min_contrast: F64,
+) -> Bool {
+  every at, color in starting {
+    color.alpha() == 255
+      and contrast_ratio(color, background) >= min_contrast
+      and (every earlier in 0..at { starting[earlier] != color })
+      and not reserved.has(color)
   }
 }
 
