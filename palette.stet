@@ -211,11 +211,19 @@ pub fn Palette.add(edit self) -> Color fails RanOut {
     (old self).is_next(result) and (old self).is_far_enough(result)
   }
 
-  claim if succeeds { @has_grown_from(old self, 1) }
+  claim if fails { (old self).has_run_out() }
+  claim if succeeds {
+    @has_grown_from(old self, 1) and @has_spaced_picks(old @chosen.size)
+  }
+
   claim if succeeds { identical(some(self), (old self).with_one_more()) }
 
   at = @find_next() else fail RanOut { wanted: 1, remaining: 0 }
   color = @waiting[at].swatch.color
+  prove every other in @reserved { @are_apart(other, color, @min_distance) }
+  prove every i, swatch in @chosen { @in_use()[@reserved.size + i] == swatch.color }
+  prove every swatch in @chosen { @are_apart(swatch.color, color, @min_distance) }
+
   @choose(color, at)
   color
 }
@@ -227,6 +235,7 @@ pub fn Palette.grow(edit self, count: Size) fails RanOut {
   claim fails == (count > (old self).room())
   claim if fails RanOut(e) { e.wanted == count and e.remaining == (old self).room() }
   claim if fails { identical(self, old self) } else { @has_grown_from(old self, count) }
+  claim if succeeds { @has_spaced_picks(old @chosen.size) }
   claim if succeeds { identical(some(self), (old self).after_adding(count)) }
 
   if @min_distance == 0.0 {
@@ -244,11 +253,12 @@ pub fn Palette.grow(edit self, count: Size) fails RanOut {
 // Adds colours until it reaches the limit or runs out, and returns how many it added.
 fn Palette.add_up_to(edit self, limit: Size) -> Size {
   claim result == min(limit, (old self).room())
-  claim @has_grown_from(old self, result)
+  claim @has_grown_from(old self, result) and @has_spaced_picks(old @chosen.size)
   claim identical(some(self), (old self).after_adding(result))
 
   for done in 0..limit {
     invariant @has_grown_from(old self, done)
+    invariant @has_spaced_picks(old @chosen.size)
     invariant identical(some(self), (old self).after_adding(done))
 
     _ = @add() catch _ { return done }
@@ -265,7 +275,10 @@ fn Palette.find_next(self) -> Size? {
       and @is_far_enough(@waiting[at].swatch.color)
   }
 
+  claim if result is none { @has_run_out() }
   claim if @min_distance == 0.0 { (result is none) == @waiting.is_empty() }
+
+  proof runs_out_if_all_are_near(self)
 
   if @waiting.is_empty() { return none }
   at = find_farthest(@waiting)
@@ -444,6 +457,23 @@ pub spec fn Palette.is_far_enough(self, color: Color) -> Bool {
   every other in @in_use() { @are_apart(other, color, @min_distance) }
 }
 
+pub spec fn Palette.has_run_out(self) -> Bool {
+  every color: Color {
+    if @is_available(color) { not @is_far_enough(color) }
+  }
+}
+
+// Whether each colour from a position on keeps the least distance from the reserved colours and the
+// earlier ones.
+pub spec fn Palette.has_spaced_picks(self, first: Size) -> Bool {
+  every later in first..@chosen.size {
+    (every other in @reserved { @are_apart(other, @chosen[later].color, @min_distance) })
+      and every earlier in 0..later {
+        @are_apart(@chosen[earlier].color, @chosen[later].color, @min_distance)
+      }
+  }
+}
+
 spec fn is_place_of(waiting: [Candidate], color: Color, at: Size?) -> Bool {
   position = at else return every candidate in waiting { candidate.swatch.color != color }
   position < waiting.size and waiting[position].swatch.color == color
@@ -541,6 +571,23 @@ proof fn nearest_decides(palette: Palette, color: Color, nearest: F64) {
   claim palette.is_far_enough(color) == (nearest >= palette.min_distance)
 
   unfold is_nearest(palette.judge, palette.in_use(), color, nearest)
+}
+
+proof fn runs_out_if_all_are_near(palette: Palette) {
+  claim if every candidate in palette.waiting { candidate.nearest < palette.min_distance } {
+    palette.has_run_out()
+  }
+
+  if every candidate in palette.waiting { candidate.nearest < palette.min_distance } {
+    prove every color: Color {
+      if palette.is_available(color) { not palette.is_far_enough(color) }
+    } by {
+      prove palette.copies_of(color) == 1
+      i = palette.waiting.find_where(other => other.swatch.color == color) else never
+      prove identical(palette.waiting[i].swatch.color, color)
+      nearest_decides(palette, color, palette.waiting[i].nearest)
+    }
+  }
 }
 
 spec fn is_first_farthest(waiting: [Candidate], at: Int) -> Bool {

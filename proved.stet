@@ -29,6 +29,17 @@ pub fn grow_picks_as_add_does(start: Palette) -> Bool {
   grown.colors() == start.colors() + [pick]
 }
 
+// The number remaining is exactly how many more single additions succeed: one succeeds unless that
+// number is 0, and takes 1 from it.
+pub fn remaining_counts_additions(start: Palette) -> Bool {
+  claim result
+
+  before = start.remaining()
+  var next = copy start
+  _ = next.add() catch _ { return before == 0 }
+  before > 0 and next.remaining() == before - 1
+}
+
 proof fn counts_add_up(start: Palette, first: Int, second: Int) {
   require first >= 0, second >= 0
   claim if start.after_adding(first) is some(middle) {
@@ -122,7 +133,9 @@ pub fn Request.build(self) -> Palette {
   claim never panics except [judge.outside_oklab]
   claim terminates
   claim if @is_valid() { succeeds or fails RanOut(_) } else { fails SetupError(_) }
-  claim if succeeds { @describes(result) }
+  claim if succeeds {
+    @describes(result) and result.has_spaced_picks(@starting.size)
+  }
 
   var built = @start()
   built.grow(@count)
@@ -177,6 +190,74 @@ pub proof fn no_pair_is_closer(request: Request, earlier: Size, later: Size, vie
     built.closest_pair() is some(pair)
       and built.are_apart(built.colors()[earlier], built.colors()[later], pair.distance)
   }
+}
+
+// No viewer finds a pick closer than the least distance to an earlier colour, whether that's a
+// starting colour or another pick.
+pub proof fn no_pick_is_near_another_color(
+  request: Request,
+  earlier: Size,
+  pick: Size,
+  viewer: Vision,
+) {
+  require earlier < pick, request.starting.size <= pick < request.starting.size + request.count
+  require request.has_viewer(viewer)
+  claim if request.build() returns built {
+    request.distance(built.colors()[earlier], built.colors()[pick], viewer) >= request.min_distance
+  }
+
+  prove if request.build() returns built {
+    built.colors().size == request.starting.size + request.count
+  }
+
+  prove if request.build() returns built {
+    built.are_apart(built.colors()[earlier], built.colors()[pick], built.min_distance)
+  }
+}
+
+// Nor to a reserved colour.
+pub proof fn no_pick_is_near_a_reserved_color(
+  request: Request,
+  reserved: Color,
+  pick: Size,
+  viewer: Vision,
+) {
+  require request.starting.size <= pick < request.starting.size + request.count
+  require request.reserved.has(reserved), request.has_viewer(viewer)
+  claim if request.build() returns built {
+    request.distance(reserved, built.colors()[pick], viewer) >= request.min_distance
+  }
+
+  prove if request.build() returns built {
+    built.colors().size == request.starting.size + request.count
+  }
+
+  prove if request.build() returns built {
+    built.are_apart(reserved, built.colors()[pick], built.min_distance)
+  }
+}
+
+// Nobody is told that the candidates ran out while one that they haven't had is far enough, for
+// every viewer, from all of their colours and the reserved ones.
+pub fn one_far_candidate_is_enough(request: Request, built: Palette, offered: Color) {
+  proved require request.describes(built)
+  proved require request.is_suitable(offered) and not built.colors().has(offered)
+  proved require every other in request.reserved + built.colors() {
+    every viewer: Vision {
+      if request.has_viewer(viewer) {
+        request.distance(other, offered, viewer) >= request.min_distance
+      }
+    }
+  }
+
+  claim succeeds
+
+  prove identical(request.reserved + built.colors(), built.in_use())
+  prove built.is_available(offered)
+  prove built.is_far_enough(offered)
+
+  var next = copy built
+  _ = next.add()
 }
 
 // The report is of two real colours, as one of the viewers sees them.
