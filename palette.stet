@@ -76,10 +76,10 @@ pub type Palette {
 // has to compare each candidate with one new colour.
 type Candidate { swatch: Swatch, nearest: Distance }
 
-// Starts an empty palette. Ordinary vision is always allowed for, as well as the deficiencies.
+// Starts a palette. Ordinary vision is always allowed for, as well as the deficiencies.
 //
-// Of candidates that tie, the earlier is picked. They all tie for the first pick, so that's the
-// first one with enough contrast.
+// Of candidates that tie, the earlier is picked. With no starting or reserved colours they all tie
+// for the first pick, so that's the first one with enough contrast.
 //
 // distance is given two colours as one kind of vision sees them, with the earlier chosen first.
 //
@@ -132,10 +132,67 @@ pub fn Palette.new(
     }
   }
 
+  // The state follows from the other settings and the colours alone.
+  claim if succeeds {
+    Palette.empty(
+      background,
+      min_contrast,
+      deficiencies,
+      candidates,
+      old distance,
+      reserved,
+      min_distance,
+    ) returns base and result.follows_from(base)
+  }
+
+  var palette = Palette.empty(
+    background, min_contrast, deficiencies, candidates, distance, reserved, min_distance,
+  )
+  pool.check_starting(starting, reserved, background, min_contrast)
+
+  spec empty = palette
+  for done, color in starting {
+    invariant palette.has_settings_of(empty) and palette.reserved == reserved
+    invariant palette.chosen.size == done
+      and every i in 0..done { palette.chosen[i].color == starting[i] }
+    invariant palette.follows_from(empty)
+
+    spec before = palette
+    palette.choose(color, find_waiting(palette.waiting, color))
+    proof still_follows(empty, before, color, palette)
+  }
+
+  palette
+}
+
+// Returns a palette that has every setting but its starting colours.
+fn Palette.empty(
+  background: Color,
+  min_contrast: F64,
+  deficiencies: [Vision],
+  candidates: [Color],
+  take distance: fn(Appearance, Appearance) -> Distance,
+  reserved: [Color],
+  min_distance: F64,
+) -> Palette fails SetupError {
+  claim succeeds
+    == (pool.is_valid_setup(candidates, background, min_contrast)
+      and min_distance >= 0.0
+      and every color in reserved { color.alpha() == 255 })
+
+  claim if succeeds {
+    result.chosen.is_empty()
+      and result.background == background
+      and identical(result.min_contrast, min_contrast)
+      and result.min_distance == min_distance
+      and result.candidates == candidates
+      and result.reserved == reserved
+      and identical(result.judge, Judge.new(deficiencies, old distance))
+  }
+
   suitable = pool.suitable(candidates, background, min_contrast)
   least = Distance.of(min_distance) else fail SetupError.distance_out_of_range(min_distance)
   pool.check_reserved(reserved)
-  pool.check_starting(starting, reserved, background, min_contrast)
 
   var palette = Palette {
     background,
@@ -155,14 +212,6 @@ pub fn Palette.new(
     invariant palette.reserved == reserved[..done]
 
     palette.reserve(color)
-  }
-
-  for done, color in starting {
-    invariant palette.has_settings_of(bare) and palette.reserved == reserved
-    invariant palette.chosen.size == done
-      and every i in 0..done { palette.chosen[i].color == starting[i] }
-
-    palette.choose(color, find_waiting(palette.waiting, color))
   }
 
   palette
@@ -681,6 +730,66 @@ fn Palette.with_one_more(self) -> Palette? {
   var next = copy self
   next.choose(@waiting[at].swatch.color, at)
   next
+}
+
+// Whether this is exactly what an empty palette becomes when it's given these colours in turn.
+pub spec fn Palette.follows_from(self, empty: Palette) -> Bool {
+  identical(some(self), empty.after_choosing(@chosen.map(swatch => swatch.color)))
+}
+
+spec fn Palette.after_choosing(self, list: [Color]) -> Palette? {
+  last = list.last() else return self
+  before = try @after_choosing(list[..list.size - 1])
+  if before.may_hold(last) and not before.has_chosen(last) { before.with_color(last) } else { none }
+}
+
+fn Palette.with_color(self, color: Color) -> Palette? {
+  proved require @may_hold(color) and not @has_chosen(color)
+
+  var next = copy self
+  next.choose(color, find_waiting(@waiting, color))
+  next
+}
+
+proof fn still_follows(empty: Palette, before: Palette, color: Color, after: Palette) {
+  require before.follows_from(empty), before.may_hold(color), not before.has_chosen(color)
+  require identical(some(after), before.with_color(color))
+  claim after.follows_from(empty)
+
+  spec list = after.chosen.map(swatch => swatch.color)
+  prove list.last() == color
+  prove identical(list[..list.size - 1], before.chosen.map(swatch => swatch.color))
+}
+
+// A pick leaves the same state as the same colour would have as a starting colour.
+pub proof fn Palette.follows_after_adding(self, empty: Palette, count: Int) {
+  require @follows_from(empty)
+  claim if @after_adding(count) is some(grown) { grown.follows_from(empty) }
+
+  if count > 0 {
+    @follows_after_adding(empty, count - 1)
+    if @after_adding(count - 1) is some(before) and before.with_one_more() is some(after) {
+      pick_follows(empty, before, after)
+    }
+  }
+}
+
+proof fn pick_follows(empty: Palette, before: Palette, after: Palette) {
+  require before.follows_from(empty), identical(some(after), before.with_one_more())
+  claim after.follows_from(empty)
+
+  at = before.find_next() else never
+  color = before.waiting[at].swatch.color
+  prove find_waiting(before.waiting, color) == at
+  still_follows(empty, before, color, after)
+}
+
+// Two palettes that follow from the same one, and have the same colours, are the same in every way.
+pub proof fn Palette.is_decided_by_colors(self, other: Palette, empty: Palette) {
+  require @follows_from(empty), other.follows_from(empty), @colors() == other.colors()
+  claim identical(self, other)
+
+  prove identical(@chosen.map(swatch => swatch.color), other.chosen.map(swatch => swatch.color))
 }
 
 // Whether two colours are at least this far apart with every vision that's allowed for.

@@ -142,6 +142,29 @@ pub fn Request.build(self) -> Palette {
   built
 }
 
+// Starting from a palette's colours, with the other settings the same, is never refused, and gives
+// that very palette. So every later call has the same answer.
+pub fn resuming_restores_the_palette(request: Request) -> ProofOnly<Bool> {
+  claim succeeds and result
+
+  start = request.start() catch _ { return proof_only(true) }
+  var original = copy start
+  original.grow(request.count) catch _ { return proof_only(true) }
+
+  saved = Request { ..request, starting: original.colors() }
+  prove saved.is_valid()
+  resumed = saved.start()
+  prove any empty: Palette { start.follows_from(empty) and resumed.follows_from(empty) }
+  prove every empty: Palette {
+    if start.follows_from(empty) and resumed.follows_from(empty) { identical(resumed, original) }
+  } by {
+    start.follows_after_adding(empty, request.count)
+    resumed.is_decided_by_colors(original, empty)
+  }
+
+  proof_only(identical(resumed, original))
+}
+
 // With no least distance, nobody is told that the candidates ran out, if their pool has enough
 // different suitable colours besides those that they start from.
 pub fn enough_candidates_are_enough(request: Request, offered: [Color]) {
