@@ -155,6 +155,8 @@ pub fn Palette.new(
     invariant palette.has_settings_of(empty) and palette.reserved == reserved
     invariant palette.chosen.size == done
       and every i in 0..done { palette.chosen[i].color == starting[i] }
+
+    // This is what lets a saved palette carry on.
     invariant palette.follows_from(empty)
 
     spec before = palette
@@ -206,13 +208,7 @@ fn Palette.empty(
     closest: none,
   }
 
-  spec bare = palette
-  for done, color in reserved {
-    invariant palette.has_settings_of(bare) and palette.chosen.is_empty()
-    invariant palette.reserved == reserved[..done]
-
-    palette.reserve(color)
-  }
+  for color in reserved { palette.reserve(color) }
 
   palette
 }
@@ -631,9 +627,7 @@ proof fn runs_out_if_all_are_near(palette: Palette) {
     prove every color: Color {
       if palette.is_available(color) { not palette.is_far_enough(color) }
     } by {
-      prove palette.copies_of(color) == 1
       i = palette.waiting.find_where(other => other.swatch.color == color) else never
-      prove identical(palette.waiting[i].swatch.color, color)
       nearest_decides(palette, color, palette.waiting[i].nearest)
     }
   }
@@ -757,7 +751,6 @@ proof fn still_follows(empty: Palette, before: Palette, color: Color, after: Pal
   claim after.follows_from(empty)
 
   spec list = after.chosen.map(swatch => swatch.color)
-  prove list.last() == color
   prove identical(list[..list.size - 1], before.chosen.map(swatch => swatch.color))
 }
 

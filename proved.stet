@@ -154,6 +154,8 @@ pub fn resuming_restores_the_palette(request: Request) -> ProofOnly<Bool> {
   saved = Request { ..request, starting: original.colors() }
   prove saved.is_valid()
   resumed = saved.start()
+
+  // The two have the same settings, so both begin as the same empty palette.
   prove any empty: Palette { start.follows_from(empty) and resumed.follows_from(empty) }
   prove every empty: Palette {
     if start.follows_from(empty) and resumed.follows_from(empty) { identical(resumed, original) }
@@ -227,10 +229,6 @@ pub proof fn no_pick_is_near_another_color(
   require request.has_viewer(viewer)
   claim if request.build() returns built {
     request.distance(built.colors()[earlier], built.colors()[pick], viewer) >= request.min_distance
-  }
-
-  prove if request.build() returns built {
-    built.colors().size == request.starting.size + request.count
   }
 
   prove if request.build() returns built {
@@ -354,6 +352,7 @@ pub proof fn no_better_candidate_is_passed_over(request: Request, at: Size) {
     prove every least: F64 {
       if built.is_nearest(rival, least) { request.is_nearest(built.colors(), rival, least) }
     } by {
+      // The same reason holds for the rival as for the pick.
       nearest_agrees(request, built, rival, least)
     }
 
