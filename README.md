@@ -26,11 +26,11 @@ demo/main.stet is a longer example.
 
 | Call | What it does |
 |-|-|
-| `Palette.new(background, min_contrast, deficiencies, candidates, distance)` | Starts an empty palette. The last two are optional. It fails with `SetupError` if the ratio isn't from 1 to 21, or if a colour is translucent. |
+| `Palette.new(background, min_contrast, deficiencies, candidates, distance, starting, reserved, min_distance)` | Starts a palette. The last five are optional. It fails with `SetupError` for the reasons under [Refusals](#refusals). |
 | `grow(count)` | Adds that many colours. If too few suitable candidates remain, it fails with `RanOut` and adds none. |
 | `add()` | Adds one colour and returns it, or fails with `RanOut`. |
-| `colors()` | Returns the colours, in the order that they were chosen. |
-| `remaining()` | Says how many more can be added. |
+| `colors()` | Returns the starting colours, and then the picks in the order that they were made. |
+| `remaining()` | Says exactly how many more calls of `add()` would succeed. |
 | `closest_pair()` | Returns the positions of the two most alike colours, their distance, and the vision that sees them so. It's none until there are two. |
 | `contrast_ratio(a, b)` | Returns the WCAG 2 contrast ratio. WCAG asks for 3 in graphics, and 4.5 in text. |
 | `vision.simulate(color)` | Returns roughly how a colour looks with that `Vision`. |
@@ -38,11 +38,63 @@ demo/main.stet is a longer example.
 The deficiencies are `:protanopia`, `:deuteranopia`, `:tritanopia` and `:achromatopsia`. Ordinary
 vision is always allowed for.
 
+## Fitting around colours already in use
+There are three settings for this, which work in any combination.
+
+```stet
+import colors
+import local/palette { Palette }
+
+fn main() {
+  brand = [colors.rgb(0x1a, 0x73, 0xe8), colors.rgb(0xd9, 0x30, 0x25), colors.rgb(0x18, 0x80, 0x38)]
+  text = colors.rgb(0, 0, 0)
+  var series = Palette.new(
+    colors.rgb(255, 255, 255),
+    3.0,
+    [:protanopia, :deuteranopia, :tritanopia],
+    starting: brand,
+    reserved: [text],
+    min_distance: 0.1,
+  )
+
+  Console.print("{series.remaining()}")  // 5
+  series.grow(2)
+  Console.print("{series.colors()}")  // [#1a73e8, #d93025, #188038, #440066, #aa88aa]
+}
+```
+
+- **`starting`** gives the palette's first colours, in your order. They needn't be in the pool, and
+  they count as chosen, for picks and for the closest pair. To carry on with a saved palette, start
+  from its `colors()`, with the other settings the same.
+- **`reserved`** lists colours that mean something else, such as text or warnings. They're never
+  picked, and aren't in `colors()` or the closest pair, but picks are measured from them as if they'd
+  been chosen first. They need no contrast, may repeat, and may include the background.
+- **`min_distance`** is the least that a pick may be from any colour in the palette or any reserved
+  one, for any of your viewers. Starting colours are exempt. It's 0 unless you give it. **With the
+  default distance, begin with 0.1,** and lower it if you need more colours. On white at 3, with the
+  three deficiencies above and no other settings, 0.1 leaves room for 10 colours, and 0.05 for 25.
+  If you add achromatopsia, that's 5 and 8.
+
+With a least distance, one pick can rule out many candidates. So `remaining()` then has to make all of
+the picks on a copy of the palette, and takes as long as they would. `add()` and `grow(count)` try no
+more picks than you ask for.
+
+### Refusals
+A `SetupError` gives the reason and the value, for the first of these that applies.
+
+1. A ratio that isn't from 1 to 21 is `:contrast_out_of_range`. Then come `:translucent_background`
+   and `:translucent_candidate`.
+2. A least distance that's negative or NaN is `:distance_out_of_range`.
+3. The first reserved colour that isn't opaque is `:translucent_reserved_color`.
+4. The first starting colour that's at fault gets the first that fits of `:translucent_starting_color`,
+   `:faint_starting_color` (it lacks the contrast), `:repeated_starting_color` and
+   `:reserved_starting_color`.
+
 ## Your own candidates or distance
-Put the colour that you want first at the front of the pool. A distance function is a named function
-that returns a `Distance`, which is a float that isn't negative or NaN. (It panics if it tries to
-return one that is.) It's called for each kind of vision, with two colours as that vision sees them,
-the earlier chosen first. Each has its `color`, and its `lightness`, `a` and `b` in Oklab.
+A distance function is a named function that returns a `Distance`, which is a float that isn't
+negative or NaN. (It panics if it tries to return one that is.) It's called for each kind of vision,
+with two colours as that vision sees them, the reserved or earlier chosen first. Each has its `color`,
+and its `lightness`, `a` and `b` in Oklab. A least distance is on your function's scale.
 
 ```stet
 import colors
@@ -61,13 +113,15 @@ fn main() {
 To keep the default candidates, leave them out and write `distance: lightness_only`.
 
 ## How it chooses
-- **Each pick** is the candidate farthest from its nearest chosen colour, by whichever vision makes
-  the pair most alike. That's greedy, so it may miss the best possible palette. No distance is too
-  small to be picked, so look at `closest_pair()` if you ask for many colours.
+- **Each pick** is the candidate farthest from its nearest chosen or reserved colour, by whichever
+  vision makes the pair most alike. That's greedy, so it may miss the best possible palette, or the
+  largest that a least distance allows. Without a least distance, even a colour that looks the same as
+  another can be picked.
 - **Contrast** is for ordinary vision, and may be lower with a deficiency. On `#121212`, `#bb2222`
-  meets a ratio of 3, but has 2.1 with protanopia. Only contrast keeps colours from the background,
-  so at a ratio of 1 the background itself can be picked.
-- **Ties** go to the earlier candidate. So the first colour is the first with enough contrast.
+  meets a ratio of 3, but has 2.1 with protanopia. Unless you reserve the background, only
+  contrast keeps colours from it, so at a ratio of 1 the background itself can be picked.
+- **Ties** go to the earlier candidate. So with no starting or reserved colours, the first pick is the
+  first candidate with enough contrast.
 - **Distance** is a straight line in Oklab, where black and white are 1 apart.
 - **The simulations** are Brettel, Viénot and Mollon's (1997), and for achromatopsia the grey of the
   same luminance. They're approximations, and only of each deficiency's complete form.
@@ -76,17 +130,26 @@ To keep the default candidates, leave them out and write `distance: lightness_on
   only allows very dark colours, as 15 does on white, that leaves just black, so pass your own pool.
 
 A dozen colours from the default candidates take 10 to 20 ms. Time and memory grow with the pool:
-with all 16.7 million sRGB colours and every deficiency, they took up to a minute, and 3 GB.
+with all 16.7 million sRGB colours and every deficiency, they took up to a minute, and 3 GB. Each
+starting or reserved colour costs about as much as a pick. With a least distance, `grow` and
+`remaining` work on a copy, which doubles the memory while they run.
 
 ## What's proved
-- Every colour comes from your pool, appears once, and meets the ratio by `contrast_ratio`, exactly as
-  it's returned.
+- Your starting colours come first, in your order, and every other colour comes from your pool. Each
+  appears once, isn't reserved, and meets the ratio by `contrast_ratio`, exactly as it's returned.
 - Growing never changes an earlier colour, and two steps give the same colours as one.
-- Each pick is the farthest from its nearest chosen colour, of all the candidates in your pool that
-  have enough contrast and aren't chosen yet. Of several that are as far, it's the first in your pool.
-- `Palette.new` fails exactly when the ratio is out of range or a colour is translucent.
-- Growing fails exactly when too few of the colours with enough contrast remain. It then changes
-  nothing, and `RanOut` says how many were wanted and how many remain.
+- Each pick is the farthest from its nearest chosen or reserved colour, of all the candidates in your
+  pool that have enough contrast and aren't reserved or chosen yet. Of several that are as far, it's
+  the first in your pool.
+- No pick is closer than the least distance to an earlier colour or a reserved one, under any vision
+  that was allowed for.
+- Starting from a palette's colours, with the other settings the same, is never refused, and gives a
+  palette that's the same in every way.
+- `Palette.new` fails exactly when one of the refusals above applies.
+- `add` fails exactly when no candidate with enough contrast is left that's unreserved and far enough.
+  `remaining()` is exactly how many more calls of it would succeed.
+- Growing fails exactly when you ask for more than that. It then changes nothing, and `RanOut` says how
+  many were wanted and how many remain.
 - The closest pair is a real pair at the reported distance under the reported vision, and no pair is
   closer under any vision that was allowed for.
 - A valid request gets its colours or `RanOut`. It doesn't hang or panic, unless the distance
@@ -112,6 +175,7 @@ proved.stet states the main rules in terms of the calls that you make.
   `#rgb` colours, but not with another program's.
 - **The default candidates:** exactly which they are, their order, and the first eight picks on
   white, grey and dark backgrounds.
-- Which pair and vision are reported in a tie, and which value a `SetupError` names.
+- Which pair and vision are reported in a tie, and which reason and value a `SetupError` names.
+- That with a least distance, starting and growing by a few don't take as long as `remaining()`.
 
 The tests also compare whole palettes with a slow model that checks every pair.

@@ -213,7 +213,7 @@ fn Palette.empty(
   palette
 }
 
-// Returns the colours, in the order that they were chosen.
+// Returns the starting colours, and then the picks in the order that they were made.
 pub fn Palette.colors(self) -> List<Color> {
   claim never panics
   claim result.size == @chosen.size and every i, color in result { color == @chosen[i].color }
@@ -388,7 +388,7 @@ fn Palette.reserve(edit self, color: Color) {
 }
 
 // Takes a newly chosen or reserved colour out of the waiting candidates, if it's one of them, and
-// measures the rest from it.
+// measures the rest from it. others is the colours that they've been measured from so far.
 fn make_way(
   edit waiting: List<Candidate>,
   judge: Judge,
@@ -458,7 +458,7 @@ fn find_waiting(waiting: [Candidate], color: Color) -> Size? {
   waiting.find_where(candidate => candidate.swatch.color == color)
 }
 
-// Returns the position of the first candidate that's farthest from its nearest chosen colour.
+// Returns the position of the first candidate that's farthest from its nearest colour in use.
 fn find_farthest(candidates: [Candidate]) -> Size {
   proved require candidates.size > 0
   claim result < candidates.size
