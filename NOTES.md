@@ -1,7 +1,11 @@
 # Notes
 
 ## Open questions
-None.
+- Should a colour that I put in be exempt from my least distance, as starting colours are? The ticket
+  for putting colours in doesn't say so, and its four refusals leave the distance out. But accepting a
+  colour that's too close to an earlier pick would break rule 8. So that one case is refused, as a
+  fifth reason (see the other rules). To accept it, rule 8 would have to speak only of the colours that
+  came before a pick.
 
 ## Rules that must always hold
 1. Every colour in my palette has the contrast that I asked for, exactly as I get it. That's as WCAG
@@ -14,15 +18,23 @@ None.
 5. I'm told when the suitable candidates run out, and only then, and my palette stays as it was. The
    number remaining is exactly how many more single additions would succeed.
 6. No two of my colours are closer, for any of my viewers, than the pair reported as the closest. That
-   covers my starting colours, and not the reserved ones.
+   covers my starting colours and those that I put in, and not the reserved ones.
 7. A valid request gets its colours or `RanOut`, and never a panic, unless my own distance function
    panics.
 8. No pick is ever closer than my least distance to another of my colours or to a reserved one, for
    any of my viewers. Exactly that far is enough, and starting colours are exempt.
 9. If I save a palette's colours and start from them, with the other settings the same, it carries on
    exactly as the original would: the same picks, closest pair and number remaining.
+10. When I put a colour in, either it's now the palette's last, exactly as I gave it, or I'm told why
+    not and nothing has changed.
+11. A colour that I've put in is never picked afterwards, even if it's in my pool.
 
 ## Other rules
+- A colour that's put in counts as chosen from then on. It's refused for the first of these that fits:
+  it's translucent, lacks the contrast, is in the palette already, is reserved, or is closer than the
+  least distance to a pick. It may be as close as it likes to the caller's own and reserved colours.
+- For that last refusal, a starting or put-in colour counts as a pick if it's the very one that `add`
+  would have picked in its place. Saved colours don't say which were picks, so rule 9 needs this.
 - If several pairs are closest, the report names the one that was completed first, and then the one
   with the earliest colour.
 - If several visions tie for a pair, it names the first of ordinary, protanopia, deuteranopia,
