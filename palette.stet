@@ -37,6 +37,20 @@ RanOut is Shown {
   }
 }
 
+// Why `put_in` refused a colour.
+pub type Refusal = translucent(Color) | faint(Color) | repeated(Color) | reserved(Color)
+
+Refusal is Shown {
+  fn text(self) -> Text {
+    match self {
+      :translucent(color) => "the colour {color} isn't opaque"
+      :faint(color) => "the colour {color} lacks the contrast"
+      :repeated(color) => "the colour {color} is in the palette already"
+      :reserved(color) => "the colour {color} is reserved"
+    }
+  }
+}
+
 // The two colours that are most alike, as positions in `colors()`, and the vision that sees them
 // so.
 pub data ClosestPair { earlier: Size, later: Size, distance: Distance, vision: Vision }
@@ -46,16 +60,16 @@ pub type Palette {
   pub readonly background: Color,
   pub readonly min_contrast: F64,
   pub readonly min_distance: Distance,
-  // The caller's pool and reserved colours, exactly as they were given. They're only for the
-  // claims, and take no memory.
+  // The caller's pool, exactly as it was given. It's only for the claims, and takes no memory.
   pub readonly candidates: ProofOnly<List<Color>>,
-  pub readonly reserved: ProofOnly<List<Color>>,
+  pub readonly reserved: List<Color>,
   judge: Judge,
   chosen: List<Swatch>,
   waiting: List<Candidate>,
   closest: ClosestPair?,
 }
-  // Each suitable candidate and each starting colour is there once, and no other colour is.
+  // Each suitable candidate and each of the caller's own colours is there once, and no other colour
+  // is.
   claim every color: Color {
     @copies_of(color) == if @is_suitable(color) or @has_chosen(color) { 1 } else { 0 }
   }
@@ -201,7 +215,7 @@ fn Palette.empty(
     min_contrast,
     min_distance: least,
     candidates: proof_only(candidates),
-    reserved: proof_only([]),
+    reserved: [],
     judge: Judge.new(deficiencies, distance),
     chosen: [],
     waiting: suitable.map(color => Candidate { swatch: Swatch.of(color), nearest: F64.infinity() }),
@@ -213,7 +227,7 @@ fn Palette.empty(
   palette
 }
 
-// Returns the starting colours, and then the picks in the order that they were made.
+// Returns the starting colours, and then the others in the order that they were picked or put in.
 pub fn Palette.colors(self) -> List<Color> {
   claim never panics
   claim result.size == @chosen.size and every i, color in result { color == @chosen[i].color }
@@ -295,6 +309,17 @@ pub fn Palette.grow(edit self, count: Size) fails RanOut {
   }
 }
 
+// Puts one of the caller's own colours at the end of the palette. It needn't be a candidate, and
+// from then on it counts as chosen. If it's refused, nothing changes.
+pub fn Palette.put_in(edit self, color: Color) fails Refusal {
+  if color.alpha() != 255 { fail :translucent(color) }
+  if not (contrast_ratio(color, @background) >= @min_contrast) { fail :faint(color) }
+  if @chosen.any(swatch => swatch.color == color) { fail :repeated(color) }
+  if @reserved.has(color) { fail :reserved(color) }
+
+  @choose(color, find_waiting(@waiting, color))
+}
+
 // Adds colours until it reaches the limit or runs out, and returns how many it added.
 fn Palette.add_up_to(edit self, limit: Size) -> Size {
   claim result == min(limit, (old self).room())
@@ -336,8 +361,8 @@ fn Palette.find_next(self) -> Size? {
 
 // Makes a colour the palette's next. at is its place among the waiting candidates, if it has one.
 //
-// Picks and starting colours both come through here, so a palette that's started from another's
-// colours ends up in the same state.
+// Picks and the caller's own colours all come through here, so a palette that's started from
+// another's colours ends up in the same state.
 fn Palette.choose(edit self, color: Color, at: Size?) {
   proved require @may_hold(color) and not @has_chosen(color)
   proved require is_place_of(@waiting, color, at)
@@ -379,7 +404,7 @@ fn Palette.reserve(edit self, color: Color) {
     proof_only(@in_use()),
   )
   prove copies_waiting(@waiting, color) == 0
-  @reserved = proof_only(@reserved + [color])
+  @reserved.push(color)
   prove every other: Color {
     @reserved.has(other) == ((old @reserved).has(other) or other == color)
   }
@@ -481,7 +506,7 @@ pub spec fn Palette.is_suitable(self, color: Color) -> Bool {
   @candidates.has(color) and @may_hold(color)
 }
 
-// What's asked of starting colours and picks alike.
+// What's asked of picks and the caller's own colours alike.
 pub spec fn Palette.may_hold(self, color: Color) -> Bool {
   contrast_ratio(color, @background) >= @min_contrast and not @reserved.has(color)
 }

@@ -1,36 +1,17 @@
 // Tests the settings that fit a palette around the colours already in use.
 
 import colors { Color }
-import palette { Appearance, Distance, Palette, RanOut, SetupError, Vision }
+import palette { Appearance, Distance, Palette, RanOut, SetupError }
 import ../internals/helpers { css }
+import ./palettes { closest_in_words, dichromacies, list_of, on_white, rise_in_red, white }
 
-const dichromacies: List<Vision> = [:protanopia, :deuteranopia, :tritanopia]
-const white = colors.rgb(255, 255, 255)
 const brand = "#1a73e8 #d93025 #188038"
-
-fn list_of(names: Str) -> List<Color> { names.words().map(css) }
-
-fn on_white(starting: Str = "", reserved: Str = "", min_distance: F64 = 0.0) -> Palette {
-  Palette.new(
-    white,
-    3.0,
-    dichromacies,
-    starting: list_of(starting),
-    reserved: list_of(reserved),
-    min_distance: min_distance,
-  )
-}
-
-fn Palette.closest_in_words(self) -> Text {
-  pair = @closest_pair() else return "none"
-  "{pair.earlier} and {pair.later} at {pair.distance.to_fixed(4)} with {pair.vision.name}"
-}
 
 test "starting colours come first, and picks are measured from them" {
   var palette = on_white(starting: brand)
   expect palette.colors() == list_of(brand)
   expect palette.remaining() == 2172
-  expect palette.closest_in_words() == "0 and 2 at 0.0545 with tritanopia"
+  expect closest_in_words(palette) == "0 and 2 at 0.0545 with tritanopia"
 
   palette.grow(3)
   expect palette.colors() == list_of("{brand} #000000 #440066 #aa88aa")
@@ -50,7 +31,7 @@ test "picks keep away from reserved colours, which aren't in the palette or its 
 
   palette.grow(3)
   expect palette.colors() == list_of("#0077ff #220088 #660022")
-  expect palette.closest_in_words() == "1 and 2 at 0.1821 with tritanopia"
+  expect closest_in_words(palette) == "1 and 2 at 0.1821 with tritanopia"
 }
 
 fn always_zero(_a: Appearance, _b: Appearance) -> Distance { 0.0 }
@@ -79,10 +60,6 @@ test "the background is only kept away by distance if it's reserved" {
 
 test "a reserved colour needs no contrast" {
   expect on_white(reserved: "white yellow").remaining() == on_white().remaining()
-}
-
-fn rise_in_red(a: Appearance, b: Appearance) -> Distance {
-  F64(max(Int(b.color.red()) - a.color.red(), 0))
 }
 
 test "a caller's distance gets the reserved colour first" {

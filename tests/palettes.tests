@@ -1,0 +1,31 @@
+// Helpers for the tests that start a palette as the tickets' cases do.
+
+import colors { Color }
+import palette { Appearance, Distance, Palette, Vision }
+import ../internals/helpers { css }
+
+pub const dichromacies: List<Vision> = [:protanopia, :deuteranopia, :tritanopia]
+pub const white = colors.rgb(255, 255, 255)
+
+pub fn list_of(names: Str) -> List<Color> { names.words().map(css) }
+
+pub fn on_white(starting: Str = "", reserved: Str = "", min_distance: F64 = 0.0) -> Palette {
+  Palette.new(
+    white,
+    3.0,
+    dichromacies,
+    starting: list_of(starting),
+    reserved: list_of(reserved),
+    min_distance: min_distance,
+  )
+}
+
+pub fn closest_in_words(palette: Palette) -> Text {
+  pair = palette.closest_pair() else return "none"
+  "{pair.earlier} and {pair.later} at {pair.distance.to_fixed(4)} with {pair.vision.name}"
+}
+
+// A distance that depends on the order of its colours.
+pub fn rise_in_red(a: Appearance, b: Appearance) -> Distance {
+  F64(max(Int(b.color.red()) - a.color.red(), 0))
+}

@@ -1,0 +1,119 @@
+// Tests putting a colour of one's own into a palette that's under way.
+
+import palette { Palette, RanOut, Refusal }
+import ../internals/helpers { css }
+import ./palettes { closest_in_words, dichromacies, list_of, on_white, rise_in_red, white }
+
+test "a colour from outside the pool goes last, and counts for the closest pair and later picks" {
+  var palette = on_white()
+  palette.grow(3)
+  expect palette.remaining() == 2169
+
+  palette.put_in(css("#188038"))
+  expect palette.colors() == list_of("#0066cc #000000 #ee6600 #188038")
+  expect palette.remaining() == 2169
+  expect closest_in_words(palette) == "0 and 3 at 0.0341 with tritanopia"
+
+  palette.grow(2)
+  expect palette.colors()[4..] == list_of("#332255 #aa88bb")
+}
+
+test "putting in what would have been the next pick is the same as picking it" {
+  var palette = on_white(), grown = on_white()
+  palette.grow(3)
+  palette.put_in(css("#771100"))
+  expect palette.remaining() == 2168
+  expect palette.add() == css("#002277")
+
+  grown.grow(5)
+  expect palette.colors() == grown.colors()
+  expect palette.closest_pair() == grown.closest_pair()
+  expect palette.remaining() == grown.remaining()
+}
+
+test "colours can be put into an empty palette, and between picks" {
+  var palette = on_white()
+  palette.put_in(css("#d93025"))
+  expect palette.remaining() == 2172 and palette.closest_pair() is none
+  expect palette.add() == css("#000000")
+
+  palette.put_in(css("#1a73e8"))
+  expect palette.add() == css("#440066")
+  expect palette.colors() == list_of("#d93025 #000000 #1a73e8 #440066")
+  expect palette.remaining() == 2170
+}
+
+test "later picks keep the least distance from a colour that was put in" {
+  var palette = on_white(min_distance: 0.1)
+  palette.grow(3)
+  expect palette.remaining() == 7
+
+  palette.put_in(css("#800020"))
+  expect palette.remaining() == 6
+  expect palette.grow(7) fails RanOut { wanted: 7, remaining: 6 }
+
+  palette.grow(2)
+  expect palette.colors()[3..] == list_of("#800020 #220088 #9988aa")
+}
+
+test "a colour can be put into a palette that has run out" {
+  var palette = Palette.new(white, 3.0, dichromacies, list_of("#000000 #0066cc"))
+  palette.grow(2)
+  expect palette.remaining() == 0
+
+  palette.put_in(css("#d93025"))
+  expect palette.colors() == list_of("#000000 #0066cc #d93025")
+  expect closest_in_words(palette) == "1 and 2 at 0.2498 with protanopia"
+  expect palette.add() fails RanOut { wanted: 1, remaining: 0 }
+}
+
+test "a refusal gives the first reason that fits, and changes nothing" {
+  var palette = on_white(reserved: "#000000 #cc0000 #ffffff")
+  expect palette.add() == css("#0077ff")
+
+  expect palette.put_in(css("#fbbc0480")) fails :translucent(css("#fbbc0480"))
+  expect palette.put_in(css("#fbbc04")) fails :faint(css("#fbbc04"))
+  expect palette.put_in(css("#0077ff")) fails :repeated(css("#0077ff"))
+  expect palette.put_in(css("#cc0000")) fails :reserved(css("#cc0000"))
+  expect palette.put_in(css("#ffffff")) fails :faint(css("#ffffff"))
+
+  expect palette.colors() == list_of("#0077ff")
+  expect palette.remaining() == 2169
+  expect palette.add() == css("#220088")
+}
+
+test "one's own colours can't be put in again" {
+  var palette = on_white(starting: "#1a73e8")
+  palette.put_in(css("#d93025"))
+  color = css(each("#1a73e8", "#d93025"))
+  expect palette.put_in(color) fails :repeated(color)
+}
+
+test "a colour that meets the contrast exactly can be put in" {
+  var palette = Palette.new(white, 21.0, [], [])
+  expect palette.put_in(css("#010000")) fails :faint(_)
+  palette.put_in(css("black"))
+  expect palette.colors() == list_of("black")
+}
+
+test "a colour that was put in is never picked, even if it's in the pool twice" {
+  var palette = Palette.new(white, 3.0, [], list_of("red navy red"))
+  palette.put_in(css("red"))
+  expect palette.add() == css("navy")
+  expect palette.add() fails RanOut { wanted: 1, remaining: 0 }
+}
+
+test "a caller's distance gets the earlier colour first, whichever was put in" {
+  var palette = Palette.new(white, 1.0, [], list_of("#100000 #000000 #ff0000"), rise_in_red)
+  palette.grow(1)
+  palette.put_in(css("#800000"))
+  expect closest_in_words(palette) == "0 and 1 at 112.0000 with ordinary"
+  expect palette.add() == css("#ff0000")
+}
+
+test "each refusal of a colour names it" {
+  expect "{Refusal.translucent(css("#fbbc0480"))}" == "the colour #fbbc0480 isn't opaque"
+  expect "{Refusal.faint(css("#fbbc04"))}" == "the colour #fbbc04 lacks the contrast"
+  expect "{Refusal.repeated(css("#0077ff"))}" == "the colour #0077ff is in the palette already"
+  expect "{Refusal.reserved(css("#cc0000"))}" == "the colour #cc0000 is reserved"
+}
