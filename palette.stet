@@ -38,7 +38,12 @@ RanOut is Shown {
 }
 
 // Why `put_in` refused a colour.
-pub type Refusal = translucent(Color) | faint(Color) | repeated(Color) | reserved(Color)
+pub type Refusal =
+  | translucent(Color)
+  | faint(Color)
+  | repeated(Color)
+  | reserved(Color)
+  | too_close(Color)
 
 Refusal is Shown {
   fn text(self) -> Text {
@@ -47,6 +52,7 @@ Refusal is Shown {
       :faint(color) => "the colour {color} lacks the contrast"
       :repeated(color) => "the colour {color} is in the palette already"
       :reserved(color) => "the colour {color} is reserved"
+      :too_close(color) => "the colour {color} is closer to a pick than the least distance"
     }
   }
 }
@@ -65,6 +71,8 @@ pub type Palette {
   pub readonly reserved: List<Color>,
   judge: Judge,
   chosen: List<Swatch>,
+  // The chosen colours that put_in keeps the least distance from. It's empty if that distance is 0.
+  picks: List<Swatch>,
   waiting: List<Candidate>,
   closest: ClosestPair?,
 }
@@ -174,7 +182,7 @@ pub fn Palette.new(
     invariant palette.follows_from(empty)
 
     spec before = palette
-    palette.choose(color, find_waiting(palette.waiting, color))
+    palette.choose_own(color)
     proof still_follows(empty, before, color, palette)
   }
 
@@ -218,6 +226,7 @@ fn Palette.empty(
     reserved: [],
     judge: Judge.new(deficiencies, distance),
     chosen: [],
+    picks: [],
     waiting: suitable.map(color => Candidate { swatch: Swatch.of(color), nearest: F64.infinity() }),
     closest: none,
   }
@@ -283,7 +292,7 @@ pub fn Palette.add(edit self) -> Color fails RanOut {
   prove every i, swatch in @chosen { @in_use()[@reserved.size + i] == swatch.color }
   prove every swatch in @chosen { @are_apart(swatch.color, color, @min_distance) }
 
-  @choose(color, at)
+  @pick(at)
   color
 }
 
@@ -311,13 +320,20 @@ pub fn Palette.grow(edit self, count: Size) fails RanOut {
 
 // Puts one of the caller's own colours at the end of the palette. It needn't be a candidate, and
 // from then on it counts as chosen. If it's refused, nothing changes.
+//
+// No pick may be closer than the least distance to another of the palette's colours, so one that
+// would be too close to a pick is refused. It may be close to the caller's own and reserved
+// colours.
 pub fn Palette.put_in(edit self, color: Color) fails Refusal {
   if color.alpha() != 255 { fail :translucent(color) }
   if not (contrast_ratio(color, @background) >= @min_contrast) { fail :faint(color) }
   if @chosen.any(swatch => swatch.color == color) { fail :repeated(color) }
   if @reserved.has(color) { fail :reserved(color) }
 
-  @choose(color, find_waiting(@waiting, color))
+  own = Swatch.of(color)
+  if @picks.any(pick => @judge.gap(pick, own).distance < @min_distance) { fail :too_close(color) }
+
+  @choose_own(color)
 }
 
 // Adds colours until it reaches the limit or runs out, and returns how many it added.
@@ -357,6 +373,30 @@ fn Palette.find_next(self) -> Size? {
 
   // If even the farthest is too close, so are the rest.
   if @waiting[at].nearest < @min_distance { none } else { at }
+}
+
+// Makes a starting colour, or one that's put in, the palette's next.
+//
+// Saved colours don't say which were picks. So that they still carry on as the original would, a
+// colour counts as a pick if it's the one that add would have picked.
+fn Palette.choose_own(edit self, color: Color) {
+  proved require @may_hold(color) and not @has_chosen(color)
+
+  place = find_waiting(@waiting, color)
+  if @min_distance > 0.0 and place is some(at) and @find_next() == at {
+    @pick(at)
+  } else {
+    @choose(color, place)
+  }
+}
+
+// Makes the waiting candidate at this place the palette's next colour, as a pick.
+fn Palette.pick(edit self, at: Size) {
+  proved require at < @waiting.size
+
+  swatch = @waiting[at].swatch
+  @choose(swatch.color, at)
+  if @min_distance > 0.0 { @picks.push(swatch) }
 }
 
 // Makes a colour the palette's next. at is its place among the waiting candidates, if it has one.
@@ -747,7 +787,7 @@ fn Palette.with_one_more(self) -> Palette? {
 
   at = try @find_next()
   var next = copy self
-  next.choose(@waiting[at].swatch.color, at)
+  next.pick(at)
   next
 }
 
@@ -766,7 +806,7 @@ fn Palette.with_color(self, color: Color) -> Palette? {
   proved require @may_hold(color) and not @has_chosen(color)
 
   var next = copy self
-  next.choose(color, find_waiting(@waiting, color))
+  next.choose_own(color)
   next
 }
 

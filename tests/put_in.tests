@@ -111,9 +111,76 @@ test "a caller's distance gets the earlier colour first, whichever was put in" {
   expect palette.add() == css("#ff0000")
 }
 
+test "a colour that's too close to a pick for any viewer is refused, and changes nothing" {
+  var palette = on_white(min_distance: 0.1)
+  palette.grow(3)
+
+  // This green is far from all three for ordinary vision, but not with a deficiency.
+  expect palette.put_in(css("#188038")) fails :too_close(css("#188038"))
+  expect palette.colors() == list_of("#0066cc #000000 #ee6600")
+  expect palette.remaining() == 7
+  expect palette.add() == css("#771100")
+}
+
+test "being too close to a pick is the last reason" {
+  // The pick is far from the reserved colour, but not the other way round.
+  var palette = Palette.new(
+    white,
+    3.0,
+    [],
+    list_of("#800000"),
+    rise_in_red,
+    reserved: list_of("#000000"),
+    min_distance: 1.0,
+  )
+
+  palette.grow(1)
+  expect palette.put_in(css("#80000080")) fails :translucent(_)
+  expect palette.put_in(css("#00ff00")) fails :faint(_)
+  expect palette.put_in(css("#800000")) fails :repeated(_)
+  expect palette.put_in(css("#000000")) fails :reserved(_)
+  expect palette.put_in(css("#0000ff")) fails :too_close(_)
+}
+
+test "a colour may be close to starting, reserved and put-in colours, even those in the pool" {
+  var palette = on_white(starting: "#cc3300", reserved: "#000000", min_distance: 0.1)
+  own = list_of("#cc3301 #010101 #7744aa #7744ab")
+  for color in own { palette.put_in(color) }
+  expect palette.colors() == list_of("#cc3300") + own
+}
+
+test "exactly the least distance from a pick is far enough, with the pick measured first" {
+  var palette = Palette.new(white, 1.0, [], list_of("#640000"), rise_in_red, min_distance: 50.0)
+  palette.grow(1)
+  expect palette.put_in(css("#950000")) fails :too_close(_)
+  expect palette.put_in(css("#000000")) fails :too_close(_)
+  palette.put_in(css("#960000"))
+}
+
+test "a palette that's started from another's colours keeps the same distance from its picks" {
+  var original = on_white(starting: "#cc3300", min_distance: 0.1)
+  expect original.add() == css("#000000")
+
+  var resumed = on_white(starting: "#cc3300 #000000", min_distance: 0.1)
+  expect original.put_in(css("#000001")) fails :too_close(_)
+  expect resumed.put_in(css("#000001")) fails :too_close(_)
+
+  original.put_in(css("#cc3301"))
+  resumed.put_in(css("#cc3301"))
+  expect resumed.add() == original.add()
+}
+
+test "a colour that's put in just where it would have been picked counts as a pick" {
+  var palette = on_white(min_distance: 0.1)
+  palette.put_in(css("#0066cc"))
+  expect palette.put_in(css("#0066cd")) fails :too_close(_)
+}
+
 test "each refusal of a colour names it" {
   expect "{Refusal.translucent(css("#fbbc0480"))}" == "the colour #fbbc0480 isn't opaque"
   expect "{Refusal.faint(css("#fbbc04"))}" == "the colour #fbbc04 lacks the contrast"
   expect "{Refusal.repeated(css("#0077ff"))}" == "the colour #0077ff is in the palette already"
   expect "{Refusal.reserved(css("#cc0000"))}" == "the colour #cc0000 is reserved"
+  expect "{Refusal.too_close(css("#188038"))}"
+    == "the colour #188038 is closer to a pick than the least distance"
 }
