@@ -4,7 +4,8 @@
 
 import colors { Color }
 import palette {
-  Appearance, ClosestPair, Distance, Palette, RanOut, Vision, contrast_ratio, default_candidates,
+  Appearance, ClosestPair, Distance, Palette, RanOut, Refusal, Vision, contrast_ratio,
+  default_candidates,
 }
 import random
 import ../internals/helpers { Rgb }
@@ -227,6 +228,93 @@ test "a palette that's started from another's colours carries on as it would" (
   }
 }
 
+// The same request, once it has these colours.
+fn Request.starting_from(self, chosen: [Color]) -> Request {
+  Request { ..self, starting: chosen.map(rgb_of) }
+}
+
+fn Request.refusal(self, chosen: [Color], color: Color) -> Refusal? {
+  if color.alpha() < 255 { return :translucent(color) }
+  if not @has_contrast(color) { return :faint(color) }
+  if chosen.has(color) { return :repeated(color) }
+  if colors_of(@reserved).has(color) { return :reserved(color) }
+
+  for at, earlier in chosen {
+    if @distance_to_nearest([earlier], color) >= @min_distance() { continue }
+    is_pick = @starting_from(chosen[..at]).first_picks(at + 1) == chosen[..=at]
+    if is_pick { return :too_close(color) }
+  }
+
+  none
+}
+
+// A generated colour is seldom one that the palette knows, or near one. So known takes a candidate,
+// a reserved colour or a chosen one, and near takes a chosen one and changes it a little.
+type Own = new(Rgb) | translucent(Rgb) | known(u8) | near(u8)
+type Step = grow(Count) | put_in(Own) | resume
+type Steps = List<Step> where it.size <= 24
+
+fn Request.own_color(self, chosen: [Color], own: Own) -> Color? {
+  match own {
+    :new(rgb) => rgb.color()
+    :translucent(rgb) => rgb.color().with_alpha(254)
+    :known(n) => {
+      known = colors_of(@candidates + @reserved) + chosen
+      if known.is_empty() { none } else { known[n % known.size] }
+    }
+    :near(n) => {
+      if chosen.is_empty() { return none }
+      rgb = rgb_of(chosen[n % chosen.size])
+      Rgb { ..rgb, red: rgb.red ^ 1 }.color()
+    }
+  }
+}
+
+fn compare_steps(request: Request, steps: [Step]) {
+  var palette = request.start(), chosen = colors_of(request.starting), picked_at = List<Int>()
+  var all = request.first_picks(chosen.size + request.candidates.size)
+  for step in steps {
+    match step {
+      :grow(count) if chosen.size + count > all.size => {
+        remaining = all.size - chosen.size
+        expect palette.grow(count) fails RanOut { wanted: count, remaining }
+      }
+      :grow(count) => {
+        palette.grow(count)
+        for at in chosen.size..chosen.size + count { picked_at.push(at) }
+        chosen = copy all[..chosen.size + count]
+      }
+      :put_in(own) => {
+        color = request.own_color(chosen, own) else continue
+        if request.refusal(chosen, color) is some(expected) {
+          expect palette.put_in(color) fails Refusal(reason) and reason == expected
+        } else {
+          palette.put_in(color)
+          chosen.push(color)
+          all = request.starting_from(chosen).first_picks(chosen.size + request.candidates.size)
+        }
+      }
+      :resume => palette = request.starting_from(palette.colors()).start()
+    }
+
+    expect palette.colors() == chosen
+    expect palette.remaining() == all.size - chosen.size
+    expect palette.closest_pair() == request.check_every_pair(chosen)
+  }
+
+  // Whatever the refusals are, nothing that came later may be too close to a real pick.
+  for at in picked_at {
+    for later in chosen[at + 1..] {
+      expect request.distance_to_nearest([chosen[at]], later) >= request.min_distance()
+    }
+  }
+}
+
+test "it agrees when colours are put in, and when it's resumed" (request: Request, steps: Steps) {
+  set_time_limit(120s)
+  compare_steps(request.made_valid(), steps)
+}
+
 // Generated pools are small, and lean toward dark colours.
 test "it agrees on a pool of 40 random colours" {
   var rng = random.new(each(1, 2))
@@ -247,6 +335,14 @@ test "it agrees on a pool of 40 random colours" {
   fitted = Request { ..request, starting: candidates[..6], reserved: candidates[5..8] }
   compare(fitted.made_valid(), [5, 3, 0, 6])
   compare(Request { ..fitted, spacing: 1 }.made_valid(), [5, 3, 0, 6])
+
+  var steps = List<Step>()
+  for _ in 0..4 {
+    steps.extend([:put_in(:known(u8(rng.below(40)))), :grow(1), :resume])
+    steps.push(:put_in(:near(u8(rng.below(256)))))
+  }
+
+  compare_steps(Request { ..fitted, spacing: each(0, 1) }.made_valid(), steps)
 }
 
 test "it agrees on the default candidates, on light, dark and grey backgrounds" {
