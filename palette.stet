@@ -321,9 +321,8 @@ pub fn Palette.grow(edit self, count: Size) fails RanOut {
 // Puts one of the caller's own colours at the end of the palette. It needn't be a candidate, and
 // from then on it counts as chosen. If it's refused, nothing changes.
 //
-// No pick may be closer than the least distance to another of the palette's colours, so one that
-// would be too close to a pick is refused. It may be close to the caller's own and reserved
-// colours.
+// No pick may be closer than the least distance to another of the palette's colours, so a colour is
+// refused if it's too close to a pick. It may be close to reserved colours, or the caller's own.
 pub fn Palette.put_in(edit self, color: Color) fails Refusal {
   if color.alpha() != 255 { fail :translucent(color) }
   if not (contrast_ratio(color, @background) >= @min_contrast) { fail :faint(color) }
@@ -383,11 +382,22 @@ fn Palette.choose_own(edit self, color: Color) {
   proved require @may_hold(color) and not @has_chosen(color)
 
   place = find_waiting(@waiting, color)
-  if @min_distance > 0.0 and place is some(at) and @find_next() == at {
+  if @min_distance > 0.0 and place is some(at) and @is_next_at(at) {
     @pick(at)
   } else {
     @choose(color, place)
   }
+}
+
+// Whether find_next would return this place. This is quicker, and stops at the first better rival.
+fn Palette.is_next_at(self, at: Size) -> Bool {
+  proved require at < @waiting.size
+  claim result == (@find_next() == at)
+
+  nearest = @waiting[at].nearest
+  nearest >= @min_distance
+    and @waiting[..at].all(other => other.nearest < nearest)
+    and @waiting[at..].all(other => other.nearest <= nearest)
 }
 
 // Makes the waiting candidate at this place the palette's next colour, as a pick.
