@@ -324,6 +324,18 @@ pub fn Palette.grow(edit self, count: Size) fails RanOut {
 // No pick may be closer than the least distance to another of the palette's colours, so a colour is
 // refused if it's too close to a pick. It may be close to reserved colours, or the caller's own.
 pub fn Palette.put_in(edit self, color: Color) fails Refusal {
+  claim never panics except [judge.outside_oklab]
+  claim terminates
+  claim succeeds
+    == (color.alpha() == 255
+      and (old self).may_hold(color)
+      and not (old self).has_chosen(color)
+      and (old self).is_far_from_picks(color))
+
+  claim if fails { identical(self, old self) } else { @colors() == (old self).colors() + [color] }
+  claim @has_settings_of(old self) and @reserved == old @reserved
+  claim if succeeds { identical(some(self), (old self).with_color(color)) }
+
   if color.alpha() != 255 { fail :translucent(color) }
   if not (contrast_ratio(color, @background) >= @min_contrast) { fail :faint(color) }
   if @chosen.any(swatch => swatch.color == color) { fail :repeated(color) }
@@ -380,6 +392,9 @@ fn Palette.find_next(self) -> Size? {
 // colour counts as a pick if it's the one that add would have picked.
 fn Palette.choose_own(edit self, color: Color) {
   proved require @may_hold(color) and not @has_chosen(color)
+  claim @has_settings_of(old self) and @reserved == old @reserved
+  claim @chosen.size == old @chosen.size + 1 and @chosen[@chosen.size - 1].color == color
+  claim every i, swatch in old @chosen { @chosen[i].color == swatch.color }
 
   place = find_waiting(@waiting, color)
   if @min_distance > 0.0 and place is some(at) and @is_next_at(at) {
@@ -575,6 +590,11 @@ spec fn in_use(reserved: [Color], chosen: [Swatch]) -> [Color] {
 // Whether a colour keeps the least distance from every colour in use.
 pub spec fn Palette.is_far_enough(self, color: Color) -> Bool {
   every other in @in_use() { @are_apart(other, color, @min_distance) }
+}
+
+// Whether a colour keeps the least distance from every pick.
+pub spec fn Palette.is_far_from_picks(self, color: Color) -> Bool {
+  every pick in @picks { @are_apart(pick.color, color, @min_distance) }
 }
 
 pub spec fn Palette.has_run_out(self) -> Bool {
