@@ -93,6 +93,7 @@ pub type Palette {
   }
 
   claim is_closest(@judge, @chosen, @closest)
+  claim every pick in @picks { @has_chosen(pick.color) }
 
 // nearest is the distance to the nearest reserved or chosen colour. It's kept so that a pick only
 // has to compare each candidate with one new colour.
@@ -285,6 +286,9 @@ pub fn Palette.add(edit self) -> Color fails RanOut {
   }
 
   claim if succeeds { identical(some(self), (old self).with_one_more()) }
+  claim if succeeds {
+    @has_picks_of(old self, result) and (@min_distance == 0.0 or @is_pick(result))
+  }
 
   at = @find_next() else fail RanOut { wanted: 1, remaining: 0 }
   color = @waiting[at].swatch.color
@@ -335,6 +339,8 @@ pub fn Palette.put_in(edit self, color: Color) fails Refusal {
   claim if fails { identical(self, old self) } else { @colors() == (old self).colors() + [color] }
   claim @has_settings_of(old self) and @reserved == old @reserved
   claim if succeeds { identical(some(self), (old self).with_color(color)) }
+  claim @has_picks_of(old self, color)
+  claim if @is_pick(color) { (old self).is_pick(color) or (old self).would_pick(color) }
 
   if color.alpha() != 255 { fail :translucent(color) }
   if not (contrast_ratio(color, @background) >= @min_contrast) { fail :faint(color) }
@@ -395,6 +401,8 @@ fn Palette.choose_own(edit self, color: Color) {
   claim @has_settings_of(old self) and @reserved == old @reserved
   claim @chosen.size == old @chosen.size + 1 and @chosen[@chosen.size - 1].color == color
   claim every i, swatch in old @chosen { @chosen[i].color == swatch.color }
+  claim @has_picks_of(old self, color)
+  claim if @is_pick(color) { (old self).is_pick(color) or (old self).would_pick(color) }
 
   place = find_waiting(@waiting, color)
   if @min_distance > 0.0 and place is some(at) and @is_next_at(at) {
@@ -419,6 +427,14 @@ fn Palette.is_next_at(self, at: Size) -> Bool {
 fn Palette.pick(edit self, at: Size) {
   proved require at < @waiting.size
 
+  spec color = old @waiting[at].swatch.color
+
+  claim @has_settings_of(old self) and @reserved == old @reserved
+  claim @chosen.size == old @chosen.size + 1 and @chosen[@chosen.size - 1].color == color
+  claim every i, swatch in old @chosen { @chosen[i].color == swatch.color }
+  claim @waiting.size == old @waiting.size - 1
+  claim @has_picks_of(old self, color) and (@min_distance == 0.0 or @is_pick(color))
+
   swatch = @waiting[at].swatch
   @choose(swatch.color, at)
   if @min_distance > 0.0 { @picks.push(swatch) }
@@ -435,6 +451,7 @@ fn Palette.choose(edit self, color: Color, at: Size?) {
   claim @chosen.size == old @chosen.size + 1 and @chosen[@chosen.size - 1].color == color
   claim every i, swatch in old @chosen { @chosen[i].color == swatch.color }
   claim @waiting.size == old @waiting.size - Int(at is not none)
+  claim identical(@picks, old @picks)
 
   prove copies_waiting(@waiting, color) == Int(at is not none)
 
@@ -590,6 +607,22 @@ spec fn in_use(reserved: [Color], chosen: [Swatch]) -> [Color] {
 // Whether a colour keeps the least distance from every colour in use.
 pub spec fn Palette.is_far_enough(self, color: Color) -> Bool {
   every other in @in_use() { @are_apart(other, color, @min_distance) }
+}
+
+// Whether add would return this colour.
+pub spec fn Palette.would_pick(self, color: Color) -> Bool {
+  @find_next() is some(at) and @waiting[at].swatch.color == color
+}
+
+pub spec fn Palette.is_pick(self, color: Color) -> Bool {
+  any pick in @picks { pick.color == color }
+}
+
+// Whether the picks are the same as before, except that the newest colour may have joined them.
+pub spec fn Palette.has_picks_of(self, before: Palette, newest: Color) -> Bool {
+  every color: Color {
+    if before.is_pick(color) { @is_pick(color) } else { color == newest or not @is_pick(color) }
+  }
 }
 
 // Whether a colour keeps the least distance from every pick.

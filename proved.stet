@@ -49,6 +49,90 @@ proof fn counts_add_up(start: Palette, first: Int, second: Int) {
   if second > 0 { counts_add_up(start, first, second - 1) }
 }
 
+// One call that can change a palette. Growing is the same as adding several times.
+pub type Step = add | put_in(Color)
+
+// Makes each call in turn, and carries on past those that fail.
+fn take_steps(edit palette: Palette, steps: [Step]) {
+  claim has_carried_on(old palette, palette)
+
+  for step in steps {
+    invariant has_carried_on(old palette, palette)
+
+    spec before = palette
+    take_step(edit palette, step)
+    proof carrying_on_adds_up(old palette, before, palette)
+  }
+}
+
+fn take_step(edit palette: Palette, step: Step) {
+  claim has_carried_on(old palette, palette)
+
+  spec before = palette
+  match step {
+    :add => {
+      pick = palette.add() catch _ { return }
+      prove every other: Color {
+        if before.is_pick(other) { before.are_apart(other, pick, before.min_distance) }
+      } by {
+        prove before.colors().has(other)
+        prove identical(before.reserved + before.colors(), before.in_use())
+        prove before.in_use().has(other)
+      }
+    }
+    :put_in(color) => palette.put_in(color) catch _ {}
+  }
+}
+
+proof fn carrying_on_adds_up(first: Palette, second: Palette, third: Palette) {
+  require has_carried_on(first, second), has_carried_on(second, third)
+  claim has_carried_on(first, third)
+}
+
+// Whether the earlier colours and picks are all still there, and each new colour keeps the least
+// distance from those picks.
+spec fn has_carried_on(before: Palette, after: Palette) -> Bool {
+  after.has_settings_of(before)
+    and after.reserved == before.reserved
+    and before.colors().size <= after.colors().size
+    and (every at, color in before.colors() { after.colors()[at] == color })
+    and every pick: Color {
+      if before.is_pick(pick) {
+        after.is_pick(pick) and every later in before.colors().size..after.colors().size {
+          after.are_apart(pick, after.colors()[later], after.min_distance)
+        }
+      }
+    }
+}
+
+// A colour that's been put in keeps its place and is never picked, whatever calls come next.
+pub fn own_color_is_never_picked(start: Palette, own: Color, steps: [Step]) -> Bool {
+  claim result
+
+  var palette = copy start
+  palette.put_in(own) catch _ { return true }
+  take_steps(edit palette, steps)
+  if palette.colors()[start.colors().size] != own { return false }
+
+  pick = palette.add() catch _ { return true }
+  pick != own
+}
+
+// No colour that comes after a pick is closer to it than the least distance, whether it's picked or
+// put in. add claims the same of the earlier and reserved colours.
+pub fn nothing_comes_near_a_pick(start: Palette, steps: [Step], later: Size) -> ProofOnly<Bool> {
+  require start.min_distance > 0.0, later > start.colors().size
+  claim result
+
+  var palette = copy start
+  pick = palette.add() catch _ { return proof_only(true) }
+  prove palette.colors().size == start.colors().size + 1 and palette.is_pick(pick)
+  take_steps(edit palette, steps)
+
+  color = palette.colors().get(later) else return proof_only(true)
+  proof_only(palette.are_apart(pick, color, start.min_distance))
+}
+
 // The laws below say what a user is safe from, using only the calls that a user makes.
 
 // A table can stand for any distance function that returns, so they hold for a caller's own too.
