@@ -905,6 +905,14 @@ proof fn pick_follows(empty: Palette, before: Palette, after: Palette) {
   still_follows(empty, before, color, after)
 }
 
+// So does a colour that's put in.
+pub proof fn Palette.follows_after_putting_in(self, empty: Palette, color: Color) {
+  require @follows_from(empty), @may_hold(color), not @has_chosen(color)
+  claim if @with_color(color) is some(after) { after.follows_from(empty) }
+
+  if @with_color(color) is some(after) { still_follows(empty, self, color, after) }
+}
+
 // Two palettes that follow from the same one, and have the same colours, are the same in every way.
 pub proof fn Palette.is_decided_by_colors(self, other: Palette, empty: Palette) {
   require @follows_from(empty), other.follows_from(empty), @colors() == other.colors()

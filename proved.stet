@@ -52,21 +52,24 @@ proof fn counts_add_up(start: Palette, first: Int, second: Int) {
 // One call that can change a palette. Growing is the same as adding several times.
 pub type Step = add | put_in(Color)
 
-// Makes each call in turn, and carries on past those that fail.
-fn take_steps(edit palette: Palette, steps: [Step]) {
+// Makes each call in turn, and carries on past those that fail. empty is only for the claims.
+fn take_steps(edit palette: Palette, steps: [Step], empty: ProofOnly<Palette>) {
   claim has_carried_on(old palette, palette)
+  claim can_still_resume(old palette, palette, empty)
 
   for step in steps {
     invariant has_carried_on(old palette, palette)
+    invariant can_still_resume(old palette, palette, empty)
 
     spec before = palette
-    take_step(edit palette, step)
+    take_step(edit palette, step, empty)
     proof carrying_on_adds_up(old palette, before, palette)
   }
 }
 
-fn take_step(edit palette: Palette, step: Step) {
+fn take_step(edit palette: Palette, step: Step, empty: ProofOnly<Palette>) {
   claim has_carried_on(old palette, palette)
+  claim can_still_resume(old palette, palette, empty)
 
   spec before = palette
   match step {
@@ -79,8 +82,17 @@ fn take_step(edit palette: Palette, step: Step) {
         prove identical(before.reserved + before.colors(), before.in_use())
         prove before.in_use().has(other)
       }
+
+      prove if before.follows_from(empty) { palette.follows_from(empty) } by {
+        before.follows_after_adding(empty, 1)
+      }
     }
-    :put_in(color) => palette.put_in(color) catch _ {}
+    :put_in(color) => {
+      palette.put_in(color) catch _ { return }
+      prove if before.follows_from(empty) { palette.follows_from(empty) } by {
+        before.follows_after_putting_in(empty, color)
+      }
+    }
   }
 }
 
@@ -105,13 +117,20 @@ spec fn has_carried_on(before: Palette, after: Palette) -> Bool {
     }
 }
 
+// Whether the state still follows from the colours alone, and they could all be starting colours.
+spec fn can_still_resume(before: Palette, after: Palette, empty: Palette) -> Bool {
+  (if before.follows_from(empty) { after.follows_from(empty) }) and every color in after.colors() {
+    color.alpha() == 255 or before.candidates.has(color) or before.colors().has(color)
+  }
+}
+
 // A colour that's been put in keeps its place and is never picked, whatever calls come next.
 pub fn own_color_is_never_picked(start: Palette, own: Color, steps: [Step]) -> Bool {
   claim result
 
   var palette = copy start
   palette.put_in(own) catch _ { return true }
-  take_steps(edit palette, steps)
+  take_steps(edit palette, steps, proof_only(start))
   if palette.colors()[start.colors().size] != own { return false }
 
   pick = palette.add() catch _ { return true }
@@ -127,7 +146,7 @@ pub fn nothing_comes_near_a_pick(start: Palette, steps: [Step], later: Size) -> 
   var palette = copy start
   pick = palette.add() catch _ { return proof_only(true) }
   prove palette.colors().size == start.colors().size + 1 and palette.is_pick(pick)
-  take_steps(edit palette, steps)
+  take_steps(edit palette, steps, proof_only(start))
 
   color = palette.colors().get(later) else return proof_only(true)
   proof_only(palette.are_apart(pick, color, start.min_distance))
@@ -227,26 +246,33 @@ pub fn Request.build(self) -> Palette {
 }
 
 // Starting from a palette's colours, with the other settings the same, is never refused, and gives
-// that very palette. So every later call has the same answer.
-pub fn resuming_restores_the_palette(request: Request) -> ProofOnly<Bool> {
+// that very palette, whatever was picked or put in. So every later call has the same answer.
+pub fn resuming_restores_the_palette(request: Request, steps: [Step]) -> ProofOnly<Bool> {
   claim succeeds and result
 
   start = request.start() catch _ { return proof_only(true) }
+  empty = Request { ..request, starting: [] }.start()
+
+  // The palettes here have the same settings, so they all begin as that empty one.
+  prove every base: Palette {
+    if empty.follows_from(base) { identical(empty, base) }
+  }
+
+  prove any base: Palette { start.follows_from(base) and empty.follows_from(base) }
+  prove start.follows_from(empty)
+
   var original = copy start
   original.grow(request.count) catch _ { return proof_only(true) }
+  proof start.follows_after_adding(empty, request.count)
+  prove every color in original.colors() { color.alpha() == 255 }
+  take_steps(edit original, steps, proof_only(empty))
 
   saved = Request { ..request, starting: original.colors() }
   prove saved.is_valid()
   resumed = saved.start()
 
-  // The two have the same settings, so both begin as the same empty palette.
-  prove any empty: Palette { start.follows_from(empty) and resumed.follows_from(empty) }
-  prove every empty: Palette {
-    if start.follows_from(empty) and resumed.follows_from(empty) { identical(resumed, original) }
-  } by {
-    start.follows_after_adding(empty, request.count)
-    resumed.is_decided_by_colors(original, empty)
-  }
+  prove any base: Palette { resumed.follows_from(base) and empty.follows_from(base) }
+  proof resumed.is_decided_by_colors(original, empty)
 
   proof_only(identical(resumed, original))
 }
