@@ -175,6 +175,7 @@ pub fn Palette.new(
 
   spec empty = palette
   for done, color in starting {
+    // Only the colours change from here on.
     invariant palette.has_settings_of(empty) and palette.reserved == reserved
     invariant palette.chosen.size == done
       and every i in 0..done { palette.chosen[i].color == starting[i] }
@@ -903,14 +904,6 @@ proof fn pick_follows(empty: Palette, before: Palette, after: Palette) {
   color = before.waiting[at].swatch.color
   prove find_waiting(before.waiting, color) == at
   still_follows(empty, before, color, after)
-}
-
-// So does a colour that's put in.
-pub proof fn Palette.follows_after_putting_in(self, empty: Palette, color: Color) {
-  require @follows_from(empty), @may_hold(color), not @has_chosen(color)
-  claim if @with_color(color) is some(after) { after.follows_from(empty) }
-
-  if @with_color(color) is some(after) { still_follows(empty, self, color, after) }
 }
 
 // Two palettes that follow from the same one, and have the same colours, are the same in every way.

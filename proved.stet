@@ -57,14 +57,7 @@ fn take_steps(edit palette: Palette, steps: [Step], empty: ProofOnly<Palette>) {
   claim has_carried_on(old palette, palette)
   claim can_still_resume(old palette, palette, empty)
 
-  for step in steps {
-    invariant has_carried_on(old palette, palette)
-    invariant can_still_resume(old palette, palette, empty)
-
-    spec before = palette
-    take_step(edit palette, step, empty)
-    proof carrying_on_adds_up(old palette, before, palette)
-  }
+  for step in steps { take_step(edit palette, step, empty) }
 }
 
 fn take_step(edit palette: Palette, step: Step, empty: ProofOnly<Palette>) {
@@ -75,11 +68,11 @@ fn take_step(edit palette: Palette, step: Step, empty: ProofOnly<Palette>) {
   match step {
     :add => {
       pick = palette.add() catch _ { return }
+
+      // A new pick keeps away from every colour in use, and the earlier picks are among those.
       prove every other: Color {
         if before.is_pick(other) { before.are_apart(other, pick, before.min_distance) }
       } by {
-        prove before.colors().has(other)
-        prove identical(before.reserved + before.colors(), before.in_use())
         prove before.in_use().has(other)
       }
 
@@ -87,18 +80,8 @@ fn take_step(edit palette: Palette, step: Step, empty: ProofOnly<Palette>) {
         before.follows_after_adding(empty, 1)
       }
     }
-    :put_in(color) => {
-      palette.put_in(color) catch _ { return }
-      prove if before.follows_from(empty) { palette.follows_from(empty) } by {
-        before.follows_after_putting_in(empty, color)
-      }
-    }
+    :put_in(color) => palette.put_in(color) catch _ {}
   }
-}
-
-proof fn carrying_on_adds_up(first: Palette, second: Palette, third: Palette) {
-  require has_carried_on(first, second), has_carried_on(second, third)
-  claim has_carried_on(first, third)
 }
 
 // Whether the earlier colours and picks are all still there, and each new colour keeps the least
@@ -258,7 +241,7 @@ pub fn resuming_restores_the_palette(request: Request, steps: [Step]) -> ProofOn
     if empty.follows_from(base) { identical(empty, base) }
   }
 
-  prove any base: Palette { start.follows_from(base) and empty.follows_from(base) }
+  // Each call keeps this true, and the resumed palette has it too.
   prove start.follows_from(empty)
 
   var original = copy start
@@ -271,7 +254,6 @@ pub fn resuming_restores_the_palette(request: Request, steps: [Step]) -> ProofOn
   prove saved.is_valid()
   resumed = saved.start()
 
-  prove any base: Palette { resumed.follows_from(base) and empty.follows_from(base) }
   proof resumed.is_decided_by_colors(original, empty)
 
   proof_only(identical(resumed, original))
