@@ -30,11 +30,9 @@
 11. A colour that I've put in is never picked afterwards, even if it's in my pool.
 
 ## Other rules
-- A colour that's put in counts as chosen from then on. It's refused for the first of these that fits:
-  it's translucent, lacks the contrast, is in the palette already, is reserved, or is closer than the
-  least distance to a pick. It may be as close as it likes to the caller's own and reserved colours.
-- For that last refusal, a starting or put-in colour counts as a pick if it's the very one that `add`
-  would have picked in its place. Saved colours don't say which were picks, so rule 9 needs this.
+- A colour that's put in is refused if it's closer than the least distance to a pick, which rule 8
+  needs. For that, a starting or put-in colour counts as a pick if it's the very one that `add` would
+  have picked in its place. Saved colours don't say which were picks, so rule 9 needs this.
 - If several pairs are closest, the report names the one that was completed first, and then the one
   with the earliest colour.
 - If several visions tie for a pair, it names the first of ordinary, protanopia, deuteranopia,

@@ -29,7 +29,8 @@ demo/main.stet is a longer example.
 | `Palette.new(background, min_contrast, deficiencies, candidates, distance, starting, reserved, min_distance)` | Starts a palette. The last five are optional. It fails with `SetupError` for the reasons under [Refusals](#refusals). |
 | `grow(count)` | Adds that many colours. If too few suitable candidates remain, it fails with `RanOut` and adds none. |
 | `add()` | Adds one colour and returns it, or fails with `RanOut`. |
-| `colors()` | Returns the starting colours, and then the picks in the order that they were made. |
+| `put_in(color)` | Puts a colour of your own at the end, or fails with a `Refusal` and changes nothing. |
+| `colors()` | Returns the starting colours, and then the others in the order that they were picked or put in. |
 | `remaining()` | Says exactly how many more calls of `add()` would succeed. |
 | `closest_pair()` | Returns the positions of the two most alike colours, their distance, and the vision that sees them so. It's none until there are two. |
 | `contrast_ratio(a, b)` | Returns the WCAG 2 contrast ratio. WCAG asks for 3 in graphics, and 4.5 in text. |
@@ -90,6 +91,39 @@ A `SetupError` gives the reason and the value, for the first of these that appli
    `:faint_starting_color` (it lacks the contrast), `:repeated_starting_color` and
    `:reserved_starting_color`.
 
+## Putting in a colour as the palette grows
+If you only learn of a colour later, put it in. You can do that any number of times, whether the
+palette is empty, is growing or has run out.
+
+```stet
+import colors
+import local/palette { Palette }
+
+fn main() {
+  var teams = Palette.new(colors.rgb(255, 255, 255), 3.0, [:protanopia, :deuteranopia, :tritanopia])
+  teams.grow(3)
+  teams.put_in(colors.rgb(0x18, 0x80, 0x38))
+  teams.grow(2)
+  Console.print("{teams.colors()}")  // [#0066cc, #000000, #ee6600, #188038, #332255, #aa88bb]
+
+  teams.put_in(colors.rgb(0xfb, 0xbc, 0x04)) catch refusal {
+    Console.print("{refusal}")  // the colour #fbbc04 lacks the contrast
+  }
+}
+```
+
+The colour goes last, exactly as you gave it, and needn't be in the pool. From then on it counts as
+chosen: it's never picked, and later picks, the closest pair and `remaining()` take it into account.
+
+A `Refusal` gives the colour, and the first of these reasons that fits: `:translucent`, `:faint` (it
+lacks the contrast), `:repeated` (it's in the palette already), `:reserved` and `:too_close`.
+
+**`:too_close` only happens with a least distance.** No pick may be closer than that to another of your
+colours, so a colour that's too close to a pick is refused. It may be close to reserved colours, and
+to your own. But one of your own counts as a pick if it's the very colour that `add()` would have
+picked in its place. That's how a palette that's started from saved colours refuses the same ones as
+the original.
+
 ## Your own candidates or distance
 A distance function is a named function that returns a `Distance`, which is a float that isn't
 negative or NaN. (It panics if it tries to return one that is.) It's called for each kind of vision,
@@ -131,20 +165,24 @@ To keep the default candidates, leave them out and write `distance: lightness_on
 
 A dozen colours from the default candidates take 10 to 20 ms. Time and memory grow with the pool:
 with all 16.7 million sRGB colours and every deficiency, they took up to a minute, and 3 GB. Each
-starting or reserved colour costs about as much as a pick. With a least distance, `grow` and
+starting, reserved or put-in colour costs about as much as a pick. With a least distance, `grow` and
 `remaining` work on a copy, which doubles the memory while they run.
 
 ## What's proved
-- Your starting colours come first, in your order, and every other colour comes from your pool. Each
+- Your starting colours come first, in your order, and every pick comes from your pool. Each colour
   appears once, isn't reserved, and meets the ratio by `contrast_ratio`, exactly as it's returned.
 - Growing never changes an earlier colour, and two steps give the same colours as one.
 - Each pick is the farthest from its nearest chosen or reserved colour, of all the candidates in your
   pool that have enough contrast and aren't reserved or chosen yet. Of several that are as far, it's
   the first in your pool.
-- No pick is closer than the least distance to an earlier colour or a reserved one, under any vision
-  that was allowed for.
+- No pick is closer than the least distance to a reserved colour or another of the palette's, even
+  one that's put in later, under any vision that was allowed for.
+- `put_in` either adds your colour at the end, exactly as you gave it, or fails and changes nothing.
+  It fails exactly when the colour is translucent, faint, repeated, reserved, or too close to one that
+  counts as a pick. Which of your own colours count as picks is only tested.
+- A colour that you've put in keeps its place and is never picked, whatever calls follow.
 - Starting from a palette's colours, with the other settings the same, is never refused, and gives a
-  palette that's the same in every way.
+  palette that's the same in every way, whatever was picked or put in.
 - `Palette.new` fails exactly when one of the refusals above applies.
 - `add` fails exactly when no candidate with enough contrast is left that's unreserved and far enough.
   `remaining()` is exactly how many more calls of it would succeed.
@@ -152,8 +190,8 @@ starting or reserved colour costs about as much as a pick. With a least distance
   many were wanted and how many remain.
 - The closest pair is a real pair at the reported distance under the reported vision, and no pair is
   closer under any vision that was allowed for.
-- A valid request gets its colours or `RanOut`. It doesn't hang or panic, unless the distance
-  function does (see below).
+- A valid request gets its colours or `RanOut`. Neither it nor `put_in` hangs or panics, unless the
+  distance function does (see below).
 - `vision.simulate` keeps a colour's alpha.
 
 proved.stet states the main rules in terms of the calls that you make.
@@ -175,7 +213,8 @@ proved.stet states the main rules in terms of the calls that you make.
   `#rgb` colours, but not with another program's.
 - **The default candidates:** exactly which they are, their order, and the first eight picks on
   white, grey and dark backgrounds.
-- Which pair and vision are reported in a tie, and which reason and value a `SetupError` names.
+- Which pair and vision are reported in a tie, and which reason and value a `SetupError` or a
+  `Refusal` names.
 - That with a least distance, starting and growing by a few don't take as long as `remaining()`.
 
 The tests also compare whole palettes with a slow model that checks every pair.
