@@ -169,6 +169,8 @@ starting, reserved or put-in colour costs about as much as a pick. With a least 
 `remaining` work on a copy, which doubles the memory while they run.
 
 ## What's proved
+Here, two colours are as far apart as they look to whichever of your viewers finds them most alike.
+
 - Your starting colours come first, in your order, and every pick comes from your pool. Each colour
   appears once, isn't reserved, and meets the ratio by `contrast_ratio`, exactly as it's returned.
 - Growing never changes an earlier colour, and two steps give the same colours as one.
@@ -176,22 +178,23 @@ starting, reserved or put-in colour costs about as much as a pick. With a least 
   pool that have enough contrast and aren't reserved or chosen yet. Of several that are as far, it's
   the first in your pool.
 - No pick is closer than the least distance to a reserved colour or another of the palette's, even
-  one that's put in later, under any vision that was allowed for.
+  one that's put in later. Your own colours may be closer to each other, or to a reserved one.
 - `put_in` either adds your colour at the end, exactly as you gave it, or fails and changes nothing.
-  It fails exactly when the colour is translucent, faint, repeated, reserved, or too close to one that
-  counts as a pick. Which of your own colours count as picks is only tested.
+- It fails exactly when the colour is translucent, lacks the contrast, is in the palette already, is
+  reserved, or is closer than the least distance to a pick. For this, some of your own colours count
+  as picks, and which ones is only tested.
 - A colour that you've put in keeps its place and is never picked, whatever calls follow.
 - Starting from a palette's colours, with the other settings the same, is never refused, and gives a
   palette that's the same in every way, whatever was picked or put in.
-- `Palette.new` fails exactly when one of the refusals above applies.
-- `add` fails exactly when no candidate with enough contrast is left that's unreserved and far enough.
+- `Palette.new` fails exactly when one of its [refusals](#refusals) applies.
+- `add` fails exactly when every candidate is chosen, reserved, short of the contrast or too close.
   `remaining()` is exactly how many more calls of it would succeed.
 - Growing fails exactly when you ask for more than that. It then changes nothing, and `RanOut` says how
   many were wanted and how many remain.
-- The closest pair is a real pair at the reported distance under the reported vision, and no pair is
-  closer under any vision that was allowed for.
-- A valid request gets its colours or `RanOut`. Neither it nor `put_in` hangs or panics, unless the
-  distance function does (see below).
+- The closest pair is two of the palette's colours, at the reported distance with the reported vision,
+  and no two are closer.
+- Starting a palette, growing it and putting a colour in never hang or panic, unless the distance
+  function does (see below).
 - `vision.simulate` keeps a colour's alpha.
 
 proved.stet states the main rules in terms of the calls that you make.
@@ -201,9 +204,12 @@ proved.stet states the main rules in terms of the calls that you make.
   call of `panic` that `stet add` reports. It's proved to need an Oklab coordinate that's infinite or
   NaN, as in an `Appearance` that you build by hand. That no real colour has one is only tested, but
   on all 16.7 million of them.
-- **Your own distance function could panic or hang.** The proofs are for the default distance, and
-  for one that's looked up in an arbitrary table, which stands in for any function that returns.
-- They don't cover running out of memory.
+- **Your own distance function could panic or hang.** The proofs stand in for it with a table that
+  may give any distance for any two colours, so they cover any function that returns.
+- **If your distance depends on the order of its colours,** the rules hold only with the reserved or
+  earlier colour first. The other way round, a pair may be closer than reported, or than the least
+  distance.
+- The proofs don't cover running out of memory.
 - They use `contrast_ratio`, `vision.simulate`, the conversion to an `Appearance` and the Oklab
   distance as they are, so they'd still hold if one of those formulas were wrong.
 
