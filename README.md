@@ -18,6 +18,7 @@ fn main() {
 
   if series.closest_pair() is some(pair) {
     Console.print("{pair.earlier} and {pair.later} are most alike, with {pair.vision.name}")
+    // 0 and 3 are most alike, with tritanopia
   }
 }
 ```
