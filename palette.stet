@@ -3,6 +3,8 @@
 
 pub module
 
+// A caller's release checks this too, and may reject a guard that rests on the longer claims. So
+// each guard has to follow from a plain `require` or a short claim (test/needs_no_proofs.sh).
 must only panic explicitly
 
 import colors { Color }
@@ -98,6 +100,9 @@ pub type Palette {
 // nearest is the distance to the nearest reserved or chosen colour. It's kept so that a pick only
 // has to compare each candidate with one new colour.
 type Candidate { swatch: Swatch, nearest: Distance }
+
+// The prover can't see by itself that infinity is a Distance, but the build checks a constant.
+const infinitely_far: Distance = F64.infinity()
 
 // Starts a palette. Ordinary vision is always allowed for, as well as the deficiencies.
 //
@@ -229,7 +234,7 @@ fn Palette.empty(
     judge: Judge.new(deficiencies, distance),
     chosen: [],
     picks: [],
-    waiting: suitable.map(color => Candidate { swatch: Swatch.of(color), nearest: F64.infinity() }),
+    waiting: suitable.map(color => Candidate { swatch: Swatch.of(color), nearest: infinitely_far }),
     closest: none,
   }
 
@@ -373,10 +378,9 @@ fn Palette.add_up_to(edit self, limit: Size) -> Size {
 
 // Returns the next pick's place among the waiting candidates, or none if they've run out.
 fn Palette.find_next(self) -> Size? {
+  claim if result is some(at) { at < @waiting.size }
   claim if result is some(at) {
-    at < @waiting.size
-      and @is_next(@waiting[at].swatch.color)
-      and @is_far_enough(@waiting[at].swatch.color)
+    @is_next(@waiting[at].swatch.color) and @is_far_enough(@waiting[at].swatch.color)
   }
 
   claim if result is none { @has_run_out() }
@@ -384,8 +388,8 @@ fn Palette.find_next(self) -> Size? {
 
   proof runs_out_if_all_are_near(self)
 
-  if @waiting.is_empty() { return none }
-  at = find_farthest(@waiting)
+  // Of candidates that tie, this finds the first.
+  at = try @waiting.find_max_by(candidate => candidate.nearest)
   proof farthest_is_next(self, at)
   proof nearest_decides(self, @waiting[at].swatch.color, @waiting[at].nearest)
 
@@ -415,7 +419,7 @@ fn Palette.choose_own(edit self, color: Color) {
 
 // Whether find_next would return this place. This is quicker, and stops at the first better rival.
 fn Palette.is_next_at(self, at: Size) -> Bool {
-  proved require at < @waiting.size
+  require at < @waiting.size
   claim result == (@find_next() == at)
 
   nearest = @waiting[at].nearest
@@ -426,7 +430,7 @@ fn Palette.is_next_at(self, at: Size) -> Bool {
 
 // Makes the waiting candidate at this place the palette's next colour, as a pick.
 fn Palette.pick(edit self, at: Size) {
-  proved require at < @waiting.size
+  require at < @waiting.size
 
   spec color = old @waiting[at].swatch.color
 
@@ -446,6 +450,7 @@ fn Palette.pick(edit self, at: Size) {
 // Picks and the caller's own colours all come through here, so a palette that's started from
 // another's colours ends up in the same state.
 fn Palette.choose(edit self, color: Color, at: Size?) {
+  require if at is some(position) { position < @waiting.size }
   proved require @may_hold(color) and not @has_chosen(color)
   proved require is_place_of(@waiting, color, at)
   claim @has_settings_of(old self) and @reserved == old @reserved
@@ -504,6 +509,7 @@ fn make_way(
   at: Size?,
   others: ProofOnly<List<Color>>,
 ) {
+  require if at is some(position) { position < waiting.size }
   proved require is_place_of(waiting, newest.color, at)
   proved require every candidate in waiting {
     is_nearest(judge, others, candidate.swatch.color, candidate.nearest)
@@ -563,16 +569,9 @@ fn closest_with_newest(judge: Judge, chosen: [Swatch], before: ClosestPair?) -> 
 }
 
 fn find_waiting(waiting: [Candidate], color: Color) -> Size? {
+  claim if result is some(at) { at < waiting.size }
+
   waiting.find_where(candidate => candidate.swatch.color == color)
-}
-
-// Returns the position of the first candidate that's farthest from its nearest colour in use.
-fn find_farthest(candidates: [Candidate]) -> Size {
-  proved require candidates.size > 0
-  claim result < candidates.size
-  claim is_first_farthest(candidates, result)
-
-  candidates.find_max_by(candidate => candidate.nearest) else never
 }
 
 // Returns the WCAG 2 contrast ratio of two colours, in either order. It goes from 1, for equal
