@@ -23,7 +23,10 @@ pub fn Appearance.oklab_distance(self, other: Appearance) -> Distance {
 
 // No colour has such a coordinate, but the prover can't follow Oklab's cube roots. So this is the
 // one panic that the proofs allow, and a test tries every colour that a palette can hold.
-pub fn outside_oklab(first: Appearance, second: Appearance) -> never {
+//
+// If this were `pub`, every caller's release would have to prove its `proved require`, and with it
+// the claims on Palette.
+fn outside_oklab(first: Appearance, second: Appearance) -> never {
   proved require not (first.is_finite() and second.is_finite())
 
   panic("an appearance has a coordinate that's infinite or NaN")
