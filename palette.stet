@@ -547,7 +547,13 @@ fn nearest_with_newest(
   claim is_nearest(judge, others + [newest.color], candidate.swatch.color, result)
 
   distance = judge.gap(newest, candidate.swatch).distance
-  if distance < candidate.nearest { distance } else { candidate.nearest }
+  nearest = if distance < candidate.nearest { distance } else { candidate.nearest }
+
+  // These spare a caller's release a long search.
+  prove judge.are_apart(newest.color, candidate.swatch.color, nearest)
+  prove every other in others { judge.are_apart(other, candidate.swatch.color, nearest) }
+
+  nearest
 }
 
 // Returns the closest pair, given what it was before the last colour was chosen.

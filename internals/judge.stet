@@ -90,7 +90,16 @@ fn Judge.distance(self, earlier: Swatch, later: Swatch, vision: Vision) -> Dista
 
 // The same distance, worked out from nothing but the colours.
 pub spec fn Judge.color_distance(self, earlier: Color, later: Color, vision: Vision) -> F64 {
-  @measure(Appearance.of(vision.simulate(earlier)), Appearance.of(vision.simulate(later)))
+  first = Appearance.of(vision.simulate(earlier))
+  second = Appearance.of(vision.simulate(later))
+  @known_distance(first, second) else 0.0
+}
+
+// This is only for the claims. To a proof it's none if the distance function panics or hangs, so
+// color_distance always has a value. Without that, each claim that names a distance has to be taken
+// apart whenever it's used, and a caller's release may give up on it (test/own_claims.sh).
+fn Judge.known_distance(self, earlier: Appearance, later: Appearance) -> Distance? {
+  @measure(earlier, later)
 }
 
 // Whether two colours are at least this far apart with every vision that's allowed for.
@@ -107,7 +116,15 @@ pub fn Judge.gap(self, earlier: Swatch, later: Swatch) -> Gap {
   claim @are_apart(earlier.color, later.color, result.distance)
 
   var least = Gap { distance: @distance(earlier, later, :ordinary), vision: :ordinary }
-  for vision in @deficiencies {
+  for done, vision in @deficiencies {
+    // The prover can find these by itself, but only after a long search.
+    invariant @allows_for(least.vision)
+    invariant least.distance == @color_distance(earlier.color, later.color, least.vision)
+    invariant least.distance <= @color_distance(earlier.color, later.color, :ordinary)
+    invariant every seen in @deficiencies[..done] {
+      least.distance <= @color_distance(earlier.color, later.color, seen)
+    }
+
     distance = @distance(earlier, later, vision)
     if distance < least.distance { least = Gap { distance, vision } }
   }

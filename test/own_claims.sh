@@ -4,6 +4,7 @@
 set -eu
 . test/support/caller.sh
 
+# Its distance function has a loop, holds a value and may panic.
 new_program own_claims <<'END'
 import colors { Color }
 import local/palette { Appearance, Distance, Palette, contrast_ratio }
@@ -26,7 +27,6 @@ fn fill(edit palette: Palette) {
   palette.grow(palette.remaining())
 }
 
-// This has a loop, holds a value and may panic.
 fn weighted(weights: List<F64>, a: Appearance, b: Appearance) -> Distance {
   var total = 0.0
   for weight in weights { total += weight * (a.lightness - b.lightness).abs() }
@@ -46,7 +46,9 @@ fn main() {
 }
 END
 
-# A release searches longer than this does, so passing here leaves a margin. The cache is left out,
-# since it may hold proofs that a caller's machine wouldn't find.
-quietly stet prove --fresh --time-limit none
+# This machine's cache may hold proofs that a caller's wouldn't find.
+export STET_CACHE="$work/cache"
+
+# A release searches longer than this does, so passing here leaves a margin.
+quietly stet prove --time-limit none
 builds_and_releases
