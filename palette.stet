@@ -386,6 +386,7 @@ fn Palette.find_next(self) -> Size? {
   claim if result is none { @has_run_out() }
   claim if @min_distance == 0.0 { (result is none) == @waiting.is_empty() }
 
+  // Every available colour is waiting, so the saved distances show whether any is far enough.
   proof runs_out_if_all_are_near(self)
 
   // Of candidates that tie, this finds the first.
@@ -491,12 +492,9 @@ fn Palette.reserve(edit self, color: Color) {
     find_waiting(@waiting, color),
     proof_only(@in_use()),
   )
-  prove copies_waiting(@waiting, color) == 0
   @reserved.push(color)
-  prove every other: Color {
-    @reserved.has(other) == ((old @reserved).has(other) or other == color)
-  }
 
+  // Nothing is chosen yet, so this is the last colour in use, as make_way took it to be.
   prove identical(in_use(@reserved, @chosen), (old self).in_use() + [color])
 }
 
@@ -794,7 +792,6 @@ proof fn farthest_beats(palette: Palette, at: Size, rival: Color) {
   prove palette.copies_of(rival) == 1
 
   i = palette.waiting.find_where(other => other.swatch.color == rival) else never
-  prove identical(palette.waiting[i].swatch.color, rival)
   prove is_nearest(palette.judge, palette.in_use(), rival, palette.waiting[i].nearest)
   prove is_nearest(
     palette.judge,

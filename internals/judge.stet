@@ -119,7 +119,6 @@ pub fn Judge.gap(self, earlier: Swatch, later: Swatch) -> Gap {
   for done, vision in @deficiencies {
     // The prover can find these by itself, but only after a long search.
     invariant @allows_for(least.vision)
-    invariant least.distance == @color_distance(earlier.color, later.color, least.vision)
     invariant least.distance <= @color_distance(earlier.color, later.color, :ordinary)
     invariant every seen in @deficiencies[..done] {
       least.distance <= @color_distance(earlier.color, later.color, seen)
