@@ -6,6 +6,10 @@
   colour that's too close to an earlier pick would break rule 8. So that one case is refused, as a
   fifth reason (see the other rules). To accept it, rule 8 would have to speak only of the colours that
   came before a pick.
+- Should a program that says `must not panic` be able to use the package? It can't be released, even
+  with its own distance, since the default distance panics on NaN and the prover can't show that no
+  colour gives one. To allow it, that distance would have to return some number for NaN, and hide the
+  mistake. So the panic stays, and README.md says so.
 
 ## Rules that must always hold
 1. Every colour in my palette has the contrast that I asked for, exactly as I get it. That's as WCAG
@@ -28,6 +32,8 @@
 10. When I put a colour in, either it's now the palette's last, exactly as I gave it, or I'm told why
     not and nothing has changed.
 11. A colour that I've put in is never picked afterwards, even if it's in my pool.
+12. A program that uses the package rightly can be released, whatever its calls, settings and
+    distance, even if it makes a palette at build time. It then gives its ordinary build's answers.
 
 ## Other rules
 - A colour that's put in is refused if it's closer than the least distance to a pick, which rule 8

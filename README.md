@@ -169,6 +169,15 @@ with all 16.7 million sRGB colours and every deficiency, they took up to a minut
 starting, reserved or put-in colour costs about as much as a pick. With a least distance, `grow` and
 `remaining` work on a copy, which doubles the memory while they run.
 
+## Releasing your program
+Run `stet release` as usual. You can make a palette at build time too, for a `const`.
+
+If your program has claims of its own, its release proves some of the package's again for your
+distance functions, which takes about half a minute the first time.
+
+Code that uses a palette can say `must only panic explicitly`, but not `must not panic`, even with
+your own distance. That line refuses [the default distance's check for NaN](#where-the-proofs-stop).
+
 ## What's proved
 Here, two colours are as far apart as they look to whichever of your viewers finds them most alike.
 
@@ -223,5 +232,8 @@ proved.stet states the main rules in terms of the calls that you make.
 - Which pair and vision are reported in a tie, and which reason and value a `SetupError` or a
   `Refusal` names.
 - That with a least distance, starting and growing by a few don't take as long as `remaining()`.
+- **That a program which uses the package can be released,** and then prints the same as its ordinary
+  build. `stet test --scripts` tries each sample on this page, palettes that are made at build time,
+  and a program with claims of its own.
 
 The tests also compare whole palettes with a slow model that checks every pair.
