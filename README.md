@@ -147,6 +147,47 @@ fn main() {
 
 To keep the default candidates, leave them out and write `distance: lightness_only`.
 
+### Very dark colours
+**The default distance overstates how different very dark colours look, so neither the least distance
+nor the closest pair protects you there.** `#000033` has a contrast of 1.05 with black, and yet counts
+as 0.15 from it. From the 216 web-safe colours, a least distance of 0.1 gives nine that include
+`#000000`, `#330000` and `#000033`.
+
+So leave such colours out of your pool. This keeps only black, and the candidates with a contrast of at
+least 1.5 against black.
+
+```stet
+import colors { Color }
+import local/palette { Palette, contrast_ratio }
+
+fn main() {
+  levels: List<u8> = [0, 51, 102, 153, 204, 255]
+  var web_safe = List<Color>()
+  for red in levels {
+    for green in levels {
+      for blue in levels { web_safe.push(colors.rgb(red, green, blue)) }
+    }
+  }
+
+  black = colors.rgb(0, 0, 0)
+  pool = web_safe.filter(color => color == black or contrast_ratio(color, black) >= 1.5)
+  Console.print("{pool.size}")  // 209
+
+  white = colors.rgb(255, 255, 255)
+  var series = Palette.new(
+    white, 3.0, [:protanopia, :deuteranopia, :tritanopia], pool, min_distance: 0.1,
+  )
+  series.grow(series.remaining())
+  Console.print("{series.colors()}")
+  // [#000000, #999933, #333366, #3366cc, #993300, #660000, #3399cc, #996666]
+}
+```
+
+**That includes colours that are only very dark with a deficiency,** which this filter and the default
+candidates both let through. With protanopia, the default candidate `#660000` looks like `#261f02`.
+That has a contrast of 1.28 with black, and yet counts as 0.25 from it. To find such colours, take the
+contrast of `vision.simulate(color)` for each of your viewers.
+
 ## How it chooses
 - **Each pick** is the candidate farthest from its nearest chosen or reserved colour, by whichever
   vision makes the pair most alike. That's greedy, so it may miss the best possible palette, or the
@@ -157,12 +198,14 @@ To keep the default candidates, leave them out and write `distance: lightness_on
   contrast keeps colours from it, so at a ratio of 1 the background itself can be picked.
 - **Ties** go to the earlier candidate. So with no starting or reserved colours, the first pick is the
   first candidate with enough contrast.
-- **Distance** is a straight line in Oklab, where black and white are 1 apart.
+- **Distance** is a straight line in Oklab, where black and white are 1 apart. It overstates how
+  different [very dark colours](#very-dark-colours) look.
 - **The simulations** are Brettel, Viénot and Mollon's (1997), and for achromatopsia the grey of the
   same luminance. They're approximations, and only of each deficiency's complete form.
 - **The default candidates** are the 3,973 colours that can be written as `#rgb` and have an Oklab
   lightness of at least 0.3, or are black. They're in order of distance from `#0066cc`. If your ratio
   only allows very dark colours, as 15 does on white, that leaves just black, so pass your own pool.
+  **A mid-tone background at 4.5 can leave just black too,** as `#808080` does.
 
 A dozen colours from the default candidates take 10 to 20 ms. Time and memory grow with the pool:
 with all 16.7 million sRGB colours and every deficiency, they took up to a minute, and 3 GB. Each
