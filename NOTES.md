@@ -1,11 +1,6 @@
 # Notes
 
 ## Open questions
-- Should a colour that I put in be exempt from my least distance, as starting colours are? The ticket
-  for putting colours in doesn't say so, and its four refusals leave the distance out. But accepting a
-  colour that's too close to an earlier pick would break rule 8. So that one case is refused, as a
-  fifth reason (see the other rules). To accept it, rule 8 would have to speak only of the colours that
-  came before a pick.
 - Should a program that says `must not panic` be able to use the package? It can't be released, even
   with its own distance, since the default distance panics on NaN and the prover can't show that no
   colour gives one. To allow it, that distance would have to return some number for NaN, and hide the

@@ -125,6 +125,45 @@ to your own. But one of your own counts as a pick if it's the very colour that `
 picked in its place. That's how a palette that's started from saved colours refuses the same ones as
 the original.
 
+### Using a colour that's refused as too close
+**With a least distance, this refusal is common.** On white at 3, with the three deficiencies above and
+a least distance of 0.1, 65% of the suitable default candidates get it after three picks, and 95%
+after six. To use your colour anyway, start again from the saved colours with yours at the end, and
+the other settings the same.
+
+```stet
+import colors { Color }
+import local/palette { Palette }
+
+fn start_from(saved: [Color]) -> Palette {
+  Palette.new(
+    colors.rgb(255, 255, 255),
+    3.0,
+    [:protanopia, :deuteranopia, :tritanopia],
+    starting: saved,
+    min_distance: 0.1,
+  )
+}
+
+fn main() {
+  var teams = start_from([])
+  teams.grow(3)
+
+  kit = colors.rgb(0x18, 0x80, 0x38)
+  teams.put_in(kit) catch :too_close(_) { teams = start_from(teams.colors() + [kit]) }
+  Console.print("{teams.colors()}")  // [#0066cc, #000000, #ee6600, #188038]
+
+  if teams.closest_pair() is some(pair) {
+    Console.print("{pair.earlier} and {pair.later} are {pair.distance.to_fixed(4)} apart")
+    // 0 and 3 are 0.0341 apart
+  }
+}
+```
+
+**The price is that your colour may then be closer than the least distance to an earlier one,** as the
+closest pair will show. Here it's 0.0341 from the blue, with tritanopia. Later picks still keep the
+least distance from both.
+
 ## Your own candidates or distance
 A distance function is a named function that returns a `Distance`, which is a float that isn't
 negative or NaN. (It panics if it tries to return one that is.) It's called for each kind of vision,

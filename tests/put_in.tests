@@ -122,6 +122,20 @@ test "a colour that's too close to a pick for any viewer is refused, and changes
   expect palette.add() == css("#771100")
 }
 
+test "a colour that's refused as too close is accepted by starting again with it at the end" {
+  var palette = on_white(min_distance: 0.1)
+  palette.grow(3)
+  expect palette.put_in(css("#188038")) fails :too_close(css("#188038"))
+  expect palette.colors() == list_of("#0066cc #000000 #ee6600")
+
+  var again = on_white(starting: "#0066cc #000000 #ee6600 #188038", min_distance: 0.1)
+  expect again.remaining() == 7
+  expect closest_in_words(again) == "0 and 3 at 0.0341 with tritanopia"
+
+  again.grow(2)
+  expect again.colors()[4..] == list_of("#332255 #aa88bb")
+}
+
 test "being too close to a pick is the last reason" {
   // The pick is far from the reserved colour, but not the other way round.
   var palette = Palette.new(
