@@ -32,7 +32,7 @@ demo/main.stet is a longer example.
 | `add()` | Adds one colour and returns it, or fails with `RanOut`. |
 | `put_in(color)` | Puts a colour of your own at the end, or fails with a `Refusal` and changes nothing. |
 | `colors()` | Returns the starting colours, and then the others in the order that they were picked or put in. |
-| `remaining()` | Says exactly how many more calls of `add()` would succeed. |
+| `remaining()` | Says exactly how many more calls of `add()` would succeed. With a least distance it can be slow, so don't call it before each one. |
 | `closest_pair()` | Returns the positions of the two most alike colours, their distance, and the vision that sees them so. It's none until there are two. |
 | `contrast_ratio(a, b)` | Returns the WCAG 2 contrast ratio. WCAG asks for 3 in graphics, and 4.5 in text. |
 | `vision.simulate(color)` | Returns roughly how a colour looks with that `Vision`. |
@@ -80,6 +80,31 @@ fn main() {
 With a least distance, one pick can rule out many candidates. So `remaining()` then has to make all of
 the picks on a copy of the palette, and takes as long as they would. `add()` and `grow(count)` try no
 more picks than you ask for.
+
+**So don't ask for `remaining()` before each addition.** With the default candidates and a least
+distance of 0.001, filling a palette that way takes about a minute. Ask once and grow by that many, or
+add until it runs out. Either takes a fraction of a second.
+
+```stet
+import colors
+import local/palette { Palette }
+
+fn main() {
+  white = colors.rgb(255, 255, 255)
+  empty = Palette.new(white, 3.0, [:protanopia, :deuteranopia, :tritanopia], min_distance: 0.001)
+
+  var at_once = copy empty
+  at_once.grow(at_once.remaining())
+  Console.print("{at_once.colors().size}")  // 1636
+
+  var one_by_one = copy empty
+  loop {
+    _ = one_by_one.add() catch _ { break }
+  }
+
+  Console.print("{one_by_one.colors().size}")  // 1636
+}
+```
 
 ### Refusals
 A `SetupError` gives the reason and the value, for the first of these that applies.
