@@ -1,12 +1,13 @@
 import ./internals/helpers { Rgb, css }
+import ./tests/fixtures { on_white, red_difference, white }
 
 test "black and white have a contrast of exactly 21" {
   expect contrast_ratio(css("black"), css("white")) == 21.0
 }
 
 test "contrast agrees with the figures that WCAG checkers give" {
-  on_white = [("#767676", 4.54), ("#777", 4.48), ("red", 4.0), ("lime", 1.37), ("blue", 8.59)]
-  for (name, ratio) in on_white {
+  against_white = [("#767676", 4.54), ("#777", 4.48), ("red", 4.0), ("lime", 1.37), ("blue", 8.59)]
+  for (name, ratio) in against_white {
     expect contrast_ratio(css(name), css("white")).is_near(ratio, 0.005)
   }
 }
@@ -24,12 +25,12 @@ test "contrast ignores alpha" (a: Rgb, b: Rgb, alpha: u8) {
   expect contrast_ratio(a.color(), b.color().with_alpha(alpha)) == opaque
 }
 
-fn on_white(min_contrast: F64, deficiencies: [Vision], names: [Str]) -> Palette {
-  Palette.new(css("white"), min_contrast, deficiencies, names.map(css))
+fn from_pool(min_contrast: F64, deficiencies: [Vision], names: [Str]) -> Palette {
+  Palette.new(white, min_contrast, deficiencies, names.map(css))
 }
 
 test "the first colour is the first with enough contrast, and the next is the farthest from it" {
-  var palette = on_white(3.0, [], ["yellow", "#333", "#444", "#888", "#666"])
+  var palette = from_pool(3.0, [], ["yellow", "#333", "#444", "#888", "#666"])
   expect palette.add() == css("#333")
   expect palette.add() == css("#888")
   expect palette.colors() == ["#333", "#888"].map(css)
@@ -37,26 +38,22 @@ test "the first colour is the first with enough contrast, and the next is the fa
 
 test "a deficiency changes which colour is farthest" {
   names = ["#d62728", "#2ca02c", "#1f5f8b"]
-  var ordinary = on_white(3.0, [], names), cautious = on_white(3.0, [:deuteranopia], names)
+  var ordinary = from_pool(3.0, [], names), cautious = from_pool(3.0, [:deuteranopia], names)
   ordinary.grow(2)
   cautious.grow(2)
   expect ordinary.colors()[1] == css("#2ca02c")
   expect cautious.colors()[1] == css("#1f5f8b")
 }
 
-fn red_difference(a: Appearance, b: Appearance) -> Distance {
-  F64((Int(a.color.red()) - b.color.red()).abs())
-}
-
 test "a caller's distance decides, and the earlier candidate wins a tie" {
   candidates = ["#400000", "#40ffff", "#600000", "#200000"].map(css)
-  var palette = Palette.new(css("white"), 1.0, [], candidates, red_difference)
+  var palette = Palette.new(white, 1.0, [], candidates, red_difference)
   palette.grow(4)
   expect palette.colors() == ["#400000", "#600000", "#200000", "#40ffff"].map(css)
 }
 
 test "running out is reported, and changes nothing" {
-  var palette = on_white(3.0, [], ["black", "yellow", "blue", "black", "red"])
+  var palette = from_pool(3.0, [], ["black", "yellow", "blue", "black", "red"])
   palette.grow(1)
   expect palette.grow(3) fails RanOut { wanted: 3, remaining: 2 }
   huge = 1 << 56
@@ -71,13 +68,13 @@ test "running out is reported, and changes nothing" {
 }
 
 test "a pool with nothing suitable runs out at once" {
-  var empty = on_white(3.0, [], []), pale = on_white(3.0, [], ["yellow", "white"])
+  var empty = from_pool(3.0, [], []), pale = from_pool(3.0, [], ["yellow", "white"])
   expect empty.add() fails RanOut { wanted: 1, remaining: 0 }
   expect pale.add() fails RanOut { wanted: 1, remaining: 0 }
 }
 
 test "the closest pair names its colours and the vision that confuses them" {
-  var palette = on_white(3.0, [:protanopia, :deuteranopia], ["#d62728", "#2ca02c", "navy"])
+  var palette = from_pool(3.0, [:protanopia, :deuteranopia], ["#d62728", "#2ca02c", "navy"])
   expect palette.closest_pair() is none
   palette.grow(1)
   expect palette.closest_pair() is none
@@ -89,7 +86,7 @@ test "the closest pair names its colours and the vision that confuses them" {
 }
 
 test "colours that someone can't tell apart come last, and are reported at a distance of 0" {
-  var palette = on_white(3.0, [:achromatopsia], ["red", "#7f7f7f", "#808080"])
+  var palette = from_pool(3.0, [:achromatopsia], ["red", "#7f7f7f", "#808080"])
   palette.grow(3)
   expect palette.colors() == ["red", "#808080", "#7f7f7f"].map(css)
   expect palette.closest_pair()
@@ -103,7 +100,7 @@ test "the default candidates have a colour whenever any colour has the contrast"
 }
 
 test "five colours and then three more are the same as eight" {
-  var stepwise = Palette.new(css("white"), 3.0, [:protanopia, :deuteranopia, :tritanopia])
+  var stepwise = on_white()
   var at_once = copy stepwise
   stepwise.grow(5)
   first_five = stepwise.colors()

@@ -1,4 +1,4 @@
-// Helpers that the tests share.
+// Ways for any test to write or generate colours.
 
 import colors { Color }
 

@@ -3,7 +3,7 @@
 import colors { Color }
 import palette { Palette, RanOut, Vision, contrast_ratio, default_candidates }
 import ../internals/helpers { css, short_hex_colors }
-import ./palettes { closest_in_words, dichromacies, list_of, on_white, white }
+import ./fixtures { closest_in_words, dichromacies, list_of, on_white, white }
 
 const black = colors.rgb(0, 0, 0)
 
@@ -23,7 +23,7 @@ test "the web-safe pool gives three colours that are nearly black, despite the l
     == list_of("#000000 #999933 #333366 #3366cc #993300 #330000 #3399cc #000033 #996666")
 }
 
-test "keeping black and the colours with a contrast of 1.5 against it leaves the other two out" {
+test "asking for a contrast of 1.5 against black keeps nearly black web-safe colours out" {
   pool = web_safe().filter(color => color == black or contrast_ratio(color, black) >= 1.5)
   expect pool.size == 209
 
@@ -39,7 +39,7 @@ test "a colour with hardly any contrast against black counts as far from it" {
   expect closest_in_words(on_white("#000000 #000033")) == "0 and 1 at 0.1529 with tritanopia"
 }
 
-test "so does a default candidate that's only very dark with protanopia" {
+test "a default candidate that's only very dark with protanopia counts as far from black" {
   dark_red = css("#660000")
   expect default_candidates.has(dark_red) and contrast_ratio(dark_red, black) >= 1.5
 

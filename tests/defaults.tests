@@ -3,6 +3,7 @@
 import colors { Color }
 import palette { Palette, Vision, contrast_ratio, default_candidates }
 import ../internals/helpers { css, short_hex_colors }
+import ./fixtures { dichromacies }
 
 fn distance_from_medium_blue(color: Color) -> F64 {
   (lightness, a, b) = color.to_oklab()
@@ -34,8 +35,6 @@ test "a palette that's given no candidates can use all of them that have the con
   expect Palette.new(background, min_contrast, []).remaining()
     == default_candidates.count(color => contrast_ratio(color, background) >= min_contrast)
 }
-
-const dichromacies: List<Vision> = [:protanopia, :deuteranopia, :tritanopia]
 
 fn first_eight(background: Str, min_contrast: F64, deficiencies: [Vision]) -> Text {
   var palette = Palette.new(css(background), min_contrast, deficiencies)

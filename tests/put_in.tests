@@ -2,7 +2,7 @@
 
 import palette { Palette, RanOut, Refusal }
 import ../internals/helpers { css }
-import ./palettes { closest_in_words, dichromacies, list_of, on_white, rise_in_red, white }
+import ./fixtures { closest_in_words, dichromacies, list_of, on_white, rise_in_red, white }
 
 test "a colour from outside the pool goes last, and counts for the closest pair and later picks" {
   var palette = on_white()

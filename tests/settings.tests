@@ -3,7 +3,9 @@
 import colors { Color }
 import palette { Appearance, Distance, Palette, RanOut, SetupError }
 import ../internals/helpers { css }
-import ./palettes { closest_in_words, dichromacies, list_of, on_white, rise_in_red, white }
+import ./fixtures {
+  closest_in_words, dichromacies, list_of, on_white, red_difference, rise_in_red, white,
+}
 
 const brand = "#1a73e8 #d93025 #188038"
 
@@ -103,10 +105,6 @@ test "the three settings work together, and starting colours may be closer than 
 
   expect on_white(starting: "#010101", reserved: "#000000", min_distance: 0.1).colors()
     == list_of("#010101")
-}
-
-fn red_difference(a: Appearance, b: Appearance) -> Distance {
-  F64((Int(a.color.red()) - b.color.red()).abs())
 }
 
 test "exactly the least distance is far enough" {

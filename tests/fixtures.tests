@@ -1,4 +1,4 @@
-// Helpers for the tests that start a palette as the tickets' cases do.
+// The settings, palettes and distance functions that the tests of the public calls share.
 
 import colors { Color }
 import palette { Appearance, Distance, Palette, Vision }
@@ -9,6 +9,7 @@ pub const white = colors.rgb(255, 255, 255)
 
 pub fn list_of(names: Str) -> List<Color> { names.words().map(css) }
 
+// Starts a palette with the default candidates, at a ratio of 3, for the three dichromacies.
 pub fn on_white(starting: Str = "", reserved: Str = "", min_distance: F64 = 0.0) -> Palette {
   Palette.new(
     white,
@@ -23,6 +24,10 @@ pub fn on_white(starting: Str = "", reserved: Str = "", min_distance: F64 = 0.0)
 pub fn closest_in_words(palette: Palette) -> Text {
   pair = palette.closest_pair() else return "none"
   "{pair.earlier} and {pair.later} at {pair.distance.to_fixed(4)} with {pair.vision.name}"
+}
+
+pub fn red_difference(a: Appearance, b: Appearance) -> Distance {
+  F64((Int(a.color.red()) - b.color.red()).abs())
 }
 
 // A distance that depends on the order of its colours.
