@@ -2,7 +2,9 @@
 
 import palette { Palette, RanOut, Refusal }
 import ../internals/helpers { css }
-import ./fixtures { closest_in_words, dichromacies, list_of, on_white, rise_in_red, white }
+import ./fixtures {
+  closest_in_words, dichromacies, list_of, on_white, red_difference, rise_in_red, white,
+}
 
 test "a colour from outside the pool goes last, and counts for the closest pair and later picks" {
   var palette = on_white()
@@ -188,6 +190,67 @@ test "a colour that's put in just where it would have been picked counts as a pi
   var palette = on_white(min_distance: 0.1)
   palette.put_in(css("#0066cc"))
   expect palette.put_in(css("#0066cd")) fails :too_close(_)
+}
+
+test "a starting colour that would have been picked refuses what's near it, but a repeat comes first" {
+  var palette = on_white(starting: "#0066cc #0066cd", min_distance: 0.1)
+  expect palette.remaining() == 9
+  expect closest_in_words(palette) == "0 and 1 at 0.0016 with protanopia"
+
+  expect palette.put_in(css("#0066ce")) fails :too_close(css("#0066ce"))
+  expect palette.put_in(css("#0066cd")) fails :repeated(css("#0066cd"))
+  expect palette.colors() == list_of("#0066cc #0066cd")
+}
+
+test "of two close colours, the second is only refused if the first would have been picked" {
+  var refusing = on_white(starting: "#0066cc", min_distance: 0.1)
+  expect refusing.put_in(css("#1a73e8")) fails :too_close(css("#1a73e8"))
+  expect refusing.remaining() == 9
+
+  var accepting = on_white(starting: "#1a73e8", min_distance: 0.1)
+  accepting.put_in(css("#0066cc"))
+  expect accepting.remaining() == 8
+  expect closest_in_words(accepting) == "0 and 1 at 0.0484 with tritanopia"
+}
+
+test "of two candidates that tie, only the earlier refuses what's near it once it's put in" {
+  pool = list_of("#640000 #000000 #c80000")
+  var earlier = Palette.new(white, 1.0, [], pool, red_difference, min_distance: 50.0)
+  expect earlier.add() == css("#640000")
+  var later = copy earlier
+
+  earlier.put_in(css("#000000"))
+  expect earlier.put_in(css("#010000")) fails :too_close(css("#010000"))
+
+  later.put_in(css("#c80000"))
+  later.put_in(css("#c90000"))
+  expect later.add() == css("#000000")
+}
+
+test "a colour can be put in next to a reserved one, and the closest pair doesn't show it" {
+  var palette = on_white(reserved: "#cc0000", min_distance: 0.1)
+  palette.grow(2)
+  palette.put_in(css("#cc0001"))
+  expect palette.colors() == list_of("#000000 #0077ff #cc0001")
+  expect palette.remaining() == 7
+  expect closest_in_words(palette) == "1 and 2 at 0.3268 with tritanopia"
+}
+
+test "of pairs that tie, the closest is the first completed, and then has the earliest colour" {
+  var palette = Palette.new(
+    white,
+    1.0,
+    [],
+    distance: red_difference,
+    starting: list_of("#000000 #640000 #c80000"),
+  )
+  expect closest_in_words(palette) == "0 and 1 at 100.0000 with ordinary"
+
+  palette.put_in(css("#320000"))
+  expect closest_in_words(palette) == "0 and 3 at 50.0000 with ordinary"
+
+  palette.put_in(css("#960000"))
+  expect closest_in_words(palette) == "0 and 3 at 50.0000 with ordinary"
 }
 
 test "each refusal of a colour names it" {

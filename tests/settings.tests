@@ -1,7 +1,7 @@
 // Tests the settings that fit a palette around the colours already in use.
 
 import colors { Color }
-import palette { Appearance, Distance, Palette, RanOut, SetupError }
+import palette { Appearance, ClosestPair, Distance, Palette, RanOut, SetupError }
 import ../internals/helpers { css }
 import ./fixtures {
   closest_in_words, dichromacies, list_of, on_white, red_difference, rise_in_red, white,
@@ -60,6 +60,16 @@ test "the background is only kept away by distance if it's reserved" {
   expect fitted.add() == css("#333")
 }
 
+test "at a ratio of 1, the background can be picked unless it's reserved" {
+  var plain = Palette.new(white, 1.0, dichromacies)
+  plain.grow(3)
+  expect plain.colors() == list_of("#0066cc #000000 #ffffff")
+
+  var fitted = Palette.new(white, 1.0, dichromacies, reserved: [white])
+  fitted.grow(3)
+  expect fitted.colors() == list_of("#000000 #1166aa #ee8800")
+}
+
 test "a reserved colour needs no contrast" {
   expect on_white(reserved: "white yellow").remaining() == on_white().remaining()
 }
@@ -82,6 +92,19 @@ test "a least distance limits how many remain, and growing by more adds nothing"
   expect palette.colors()
     == list_of("#0066cc #000000 #ee6600 #771100 #002277 #995566 #aa88bb #6688ff #664488 #cc3300")
   expect palette.add() fails RanOut { wanted: 1, remaining: 0 }
+}
+
+test "a smaller least distance leaves room for more colours, and achromatopsia for fewer" {
+  expect on_white(min_distance: 0.05).remaining() == 25
+
+  all_four = dichromacies + [:achromatopsia]
+  expect Palette.new(white, 3.0, all_four, min_distance: 0.05).remaining() == 8
+
+  var palette = Palette.new(white, 3.0, all_four, min_distance: 0.1)
+  expect palette.remaining() == 5
+  palette.grow(5)
+  expect palette.colors() == list_of("#0066cc #000000 #550044 #bb8888 #663377")
+  expect closest_in_words(palette) == "0 and 4 at 0.1156 with achromatopsia"
 }
 
 // Adds colours one at a time until they run out, and returns those that it added.
@@ -142,6 +165,25 @@ test "colours that look alike only count as running out under a least distance" 
 test "an infinite least distance leaves room for one colour, unless another is in use" {
   expect on_white(min_distance: F64.infinity()).remaining() == 1
   expect on_white(reserved: "white", min_distance: F64.infinity()).remaining() == 0
+}
+
+fn always_infinite(_a: Appearance, _b: Appearance) -> Distance { F64.infinity() }
+
+test "only an infinite distance meets an infinite least distance" {
+  var finite = on_white(min_distance: F64.infinity())
+  expect finite.add() == css("#0066cc")
+  expect finite.put_in(css("#000000")) fails :too_close(css("#000000"))
+
+  pool = list_of("#000000 #0066cc #cc0000")
+  var infinite =
+    Palette.new(white, 3.0, dichromacies, pool, always_infinite, min_distance: F64.infinity())
+  expect infinite.remaining() == 3
+  infinite.grow(3)
+  expect infinite.colors() == pool
+
+  infinite.put_in(css("#188038"))
+  expect infinite.closest_pair()
+    == ClosestPair { earlier: 0, later: 1, distance: F64.infinity(), vision: :ordinary }
 }
 
 // Picking all of these would compare some 8 billion pairs, which is far past a test's time limit.
