@@ -13,6 +13,7 @@ part parts/choosing, parts/definitions, parts/lemmas
 must only panic explicitly
 
 import colors { Color }
+import ./internals/defaults
 import ./internals/judge { Judge, Swatch }
 import ./internals/light
 import ./internals/pool
@@ -33,7 +34,7 @@ pub type SetupError = pool.SetupError
 
 // The colours that can be written as #rgb, apart from those that are nearly black. They start at a
 // medium blue, and include black and white.
-pub const default_candidates: List<Color> = pool.standard_candidates()
+pub const default_candidates: List<Color> = defaults.default_candidates()
 
 // More colours were wanted than there were suitable candidates left.
 pub data RanOut { wanted: Size, remaining: Size }
