@@ -17,6 +17,7 @@ import ./internals/defaults
 import ./internals/judge { Judge, Swatch }
 import ./internals/light
 import ./internals/pool
+import ./internals/refusals
 import ./internals/vision
 
 // Ordinary vision, or a deficiency. `vision.simulate(color)` shows how a colour looks with it.
@@ -30,7 +31,7 @@ pub type Appearance = judge.Appearance
 pub type Distance = judge.Distance
 
 // Why `Palette.new` refused its arguments.
-pub type SetupError = pool.SetupError
+pub type SetupError = refusals.SetupError
 
 // The colours that can be written as #rgb, apart from those that are nearly black. They start at a
 // medium blue, and include black and white.
@@ -46,24 +47,7 @@ RanOut is Shown {
 }
 
 // Why `put_in` refused a colour.
-pub type Refusal =
-  | translucent(Color)
-  | faint(Color)
-  | repeated(Color)
-  | reserved(Color)
-  | too_close(Color)
-
-Refusal is Shown {
-  fn text(self) -> Text {
-    match self {
-      :translucent(color) => "the colour {color} isn't opaque"
-      :faint(color) => "the colour {color} lacks the contrast"
-      :repeated(color) => "the colour {color} is in the palette already"
-      :reserved(color) => "the colour {color} is reserved"
-      :too_close(color) => "the colour {color} is closer to a pick than the least distance"
-    }
-  }
-}
+pub type Refusal = refusals.Refusal
 
 // The two colours that are most alike, as positions in `colors()`, and the vision that sees them
 // so.
@@ -129,11 +113,9 @@ pub fn Palette.new(
 ) -> Palette fails SetupError {
   claim never panics except [judge.outside_oklab]
   claim terminates
-  claim succeeds
-    == (pool.is_valid_setup(candidates, background, min_contrast)
-      and min_distance >= 0.0
-      and (every color in reserved { color.alpha() == 255 })
-      and pool.is_valid_start(starting, reserved, background, min_contrast))
+  claim succeeds == refusals.is_valid_setup(
+    background, min_contrast, candidates, starting, reserved, min_distance,
+  )
 
   claim if succeeds {
     identical(result.judge, Judge.new(deficiencies, old distance))
@@ -159,7 +141,8 @@ pub fn Palette.new(
     }
   }
 
-  // The state follows from the other settings and the colours alone.
+  // The state follows from the other settings and the colours alone. A proof that uses this also
+  // has to know that the empty palette can be made, which is the first of the two claims.
   claim if succeeds {
     Palette.empty(
       background,
@@ -169,13 +152,26 @@ pub fn Palette.new(
       old distance,
       reserved,
       min_distance,
-    ) returns base and result.follows_from(base)
+    ) returns _
   }
 
-  var palette = Palette.empty(
-    background, min_contrast, deficiencies, candidates, distance, reserved, min_distance,
-  )
-  pool.check_starting(starting, reserved, background, min_contrast)
+  claim if succeeds {
+    base = Palette.empty(
+      background,
+      min_contrast,
+      deficiencies,
+      candidates,
+      old distance,
+      reserved,
+      min_distance,
+    )
+    result.follows_from(base)
+  }
+
+  least =
+    refusals.check_setup(background, min_contrast, candidates, starting, reserved, min_distance)
+  var palette =
+    Palette.empty(background, min_contrast, deficiencies, candidates, distance, reserved, least)
 
   spec empty = palette
   for done, color in starting {
@@ -300,10 +296,11 @@ pub fn Palette.put_in(edit self, color: Color) fails Refusal {
   claim @has_picks_of(old self, color)
   claim if @is_pick(color) { (old self).is_pick(color) or (old self).would_pick(color) }
 
-  if color.alpha() != 255 { fail :translucent(color) }
-  if not (contrast_ratio(color, @background) >= @min_contrast) { fail :faint(color) }
-  if @chosen.any(swatch => swatch.color == color) { fail :repeated(color) }
-  if @reserved.has(color) { fail :reserved(color) }
+  fault = refusals.find_fault(color, @background, @min_contrast, @reserved, () => {
+    @chosen.any(swatch => swatch.color == color)
+  })
+
+  if fault is some(found) { fail found.as_refusal(color) }
 
   own = Swatch.of(color)
   if @picks.any(pick => @judge.gap(pick, own).distance < @min_distance) { fail :too_close(color) }

@@ -10,7 +10,7 @@ type Candidate { swatch: Swatch, nearest: Distance }
 // The prover can't see by itself that infinity is a Distance, but the build checks a constant.
 const infinitely_far: Distance = F64.infinity()
 
-// Returns a palette that has every setting but its starting colours.
+// Returns a palette that has every setting but its starting colours. They've been checked already.
 fn Palette.empty(
   background: Color,
   min_contrast: F64,
@@ -18,31 +18,21 @@ fn Palette.empty(
   candidates: [Color],
   take distance: fn(Appearance, Appearance) -> Distance,
   reserved: [Color],
-  min_distance: F64,
-) -> Palette fails SetupError {
-  claim succeeds
-    == (pool.is_valid_setup(candidates, background, min_contrast)
-      and min_distance >= 0.0
-      and every color in reserved { color.alpha() == 255 })
-
-  claim if succeeds {
-    result.chosen.is_empty()
-      and result.background == background
-      and identical(result.min_contrast, min_contrast)
-      and result.min_distance == min_distance
-      and result.candidates == candidates
-      and result.reserved == reserved
-      and identical(result.judge, Judge.new(deficiencies, old distance))
-  }
+  min_distance: Distance,
+) -> Palette {
+  claim result.chosen.is_empty()
+    and result.background == background
+    and identical(result.min_contrast, min_contrast)
+    and result.min_distance == min_distance
+    and result.candidates == candidates
+    and result.reserved == reserved
+    and identical(result.judge, Judge.new(deficiencies, old distance))
 
   suitable = pool.suitable(candidates, background, min_contrast)
-  least = Distance.of(min_distance) else fail SetupError.distance_out_of_range(min_distance)
-  pool.check_reserved(reserved)
-
   var palette = Palette {
     background,
     min_contrast,
-    min_distance: least,
+    min_distance,
     candidates: proof_only(candidates),
     reserved: [],
     judge: Judge.new(deficiencies, distance),

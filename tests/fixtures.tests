@@ -6,6 +6,7 @@ import ../internals/helpers { css }
 
 pub const dichromacies: List<Vision> = [:protanopia, :deuteranopia, :tritanopia]
 pub const white = colors.rgb(255, 255, 255)
+pub const brand = "#1a73e8 #d93025 #188038"
 
 pub fn list_of(names: Str) -> List<Color> { names.words().map(css) }
 
@@ -25,6 +26,8 @@ pub fn closest_in_words(palette: Palette) -> Text {
   pair = palette.closest_pair() else return "none"
   "{pair.earlier} and {pair.later} at {pair.distance.to_fixed(4)} with {pair.vision.name}"
 }
+
+pub fn always_zero(_a: Appearance, _b: Appearance) -> Distance { 0.0 }
 
 pub fn red_difference(a: Appearance, b: Appearance) -> Distance {
   F64((Int(a.color.red()) - b.color.red()).abs())

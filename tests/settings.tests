@@ -1,13 +1,12 @@
 // Tests the settings that fit a palette around the colours already in use.
 
 import colors { Color }
-import palette { Appearance, ClosestPair, Distance, Palette, RanOut, SetupError }
+import palette { Appearance, ClosestPair, Distance, Palette, RanOut }
 import ../internals/helpers { css }
 import ./fixtures {
-  closest_in_words, dichromacies, list_of, on_white, red_difference, rise_in_red, white,
+  always_zero, brand, closest_in_words, dichromacies, list_of, on_white, red_difference,
+  rise_in_red, white,
 }
-
-const brand = "#1a73e8 #d93025 #188038"
 
 test "starting colours come first, and picks are measured from them" {
   var palette = on_white(starting: brand)
@@ -35,8 +34,6 @@ test "picks keep away from reserved colours, which aren't in the palette or its 
   expect palette.colors() == list_of("#0077ff #220088 #660022")
   expect closest_in_words(palette) == "1 and 2 at 0.1821 with tritanopia"
 }
-
-fn always_zero(_a: Appearance, _b: Appearance) -> Distance { 0.0 }
 
 test "a reserved colour is never picked, whatever its distance, and may repeat" {
   reserved = list_of("#000000 #000000")
@@ -193,89 +190,4 @@ test "starting and growing by a few doesn't work out how many remain" {
   palette.grow(2)
   _ = palette.add()
   expect palette.colors().size == 3
-}
-
-test "a least distance that's negative or not a number is refused, before any reserved colour" {
-  wrong = each(-0.1, -F64.infinity(), F64.nan())
-  expect on_white(
-    starting: "#fbbc04",
-    reserved: "#00000080",
-    min_distance: wrong,
-  ) fails :distance_out_of_range(value) and value.bits() == wrong.bits()
-}
-
-test "the ratio, the background and the candidates are refused before any setting" {
-  glass = css("#00000080")
-  expect Palette.new(
-    glass,
-    0.5,
-    [],
-    [glass],
-    always_zero,
-    [glass],
-    [glass],
-    -1.0,
-  ) fails :contrast_out_of_range(_)
-  expect Palette.new(
-    glass,
-    3.0,
-    [],
-    [glass],
-    always_zero,
-    [glass],
-    [glass],
-    -1.0,
-  ) fails :translucent_background(_)
-  expect Palette.new(
-    white,
-    3.0,
-    [],
-    [glass],
-    always_zero,
-    [glass],
-    [glass],
-    -1.0,
-  ) fails :translucent_candidate(_)
-}
-
-test "the first translucent reserved colour is refused, before any starting colour" {
-  expect on_white(
-    starting: "#fbbc04",
-    reserved: "red #00000080 #ffffff80",
-  ) fails :translucent_reserved_color(css("#00000080"))
-}
-
-test "the first starting colour that's at fault is refused, for the first reason that fits" {
-  expect on_white(starting: "#1a73e8 #fbbc04") fails :faint_starting_color(css("#fbbc04"))
-  expect on_white(starting: "#1a73e8 #1a73e8 #fbbc04") fails :repeated_starting_color(
-    css("#1a73e8")
-  )
-
-  expect on_white(starting: "#fbbc04 #00000080") fails :faint_starting_color(css("#fbbc04"))
-  expect on_white(starting: "#fbbc04fe") fails :translucent_starting_color(css("#fbbc04fe"))
-
-  expect on_white(starting: brand, reserved: "#d93025") fails :reserved_starting_color(
-    css("#d93025")
-  )
-  expect on_white(starting: "red red", reserved: "red") fails :reserved_starting_color(css("red"))
-  expect on_white(starting: "yellow", reserved: "yellow") fails :faint_starting_color(css("yellow"))
-}
-
-test "a starting colour that meets the contrast exactly is accepted" {
-  expect Palette.new(white, 21.0, [], [], starting: list_of("black")).colors() == list_of("black")
-}
-
-test "each refusal of a setting names the value at fault" {
-  expect "{SetupError.translucent_starting_color(css("#00000080"))}"
-    == "the starting colour #00000080 isn't opaque"
-  expect "{SetupError.faint_starting_color(css("#fbbc04"))}"
-    == "the starting colour #fbbc04 lacks the contrast"
-  expect "{SetupError.repeated_starting_color(css("#1a73e8"))}"
-    == "the starting colour #1a73e8 is repeated"
-  expect "{SetupError.reserved_starting_color(css("#d93025"))}"
-    == "the starting colour #d93025 is reserved"
-  expect "{SetupError.translucent_reserved_color(css("#00000080"))}"
-    == "the reserved colour #00000080 isn't opaque"
-  expect "{SetupError.distance_out_of_range(-0.1)}"
-    == "a least distance is 0 or more, so it can't be -0.1"
 }
