@@ -54,6 +54,9 @@ pub type Refusal = refusals.Refusal
 pub data ClosestPair { earlier: Size, later: Size, distance: Distance, vision: Vision }
 
 // The colours chosen so far, and the candidates for the next.
+//
+// A chosen colour is any that's in the palette. It's either a pick, which the package chose, or one
+// of the caller's own, which was a starting colour or was put in.
 pub type Palette {
   pub readonly background: Color,
   pub readonly min_contrast: F64,
@@ -63,8 +66,8 @@ pub type Palette {
   pub readonly reserved: List<Color>,
   judge: Judge,
   chosen: List<Swatch>,
-  // The chosen colours that put_in keeps the least distance from. It's empty if that distance is 0.
-  picks: List<Swatch>,
+  // The chosen colours that put_in keeps the least distance from (see would_protect).
+  protected: List<Swatch>,
   waiting: List<Candidate>,
   closest: ClosestPair?,
 }
@@ -85,7 +88,7 @@ pub type Palette {
   }
 
   claim is_closest(@judge, @chosen, @closest)
-  claim every pick in @picks { @has_chosen(pick.color) }
+  claim every swatch in @protected { @has_chosen(swatch.color) }
 
 // Starts a palette. Ordinary vision is always allowed for, as well as the deficiencies.
 //
@@ -241,7 +244,7 @@ pub fn Palette.add(edit self) -> Color fails RanOut {
 
   claim if succeeds { identical(some(self), (old self).with_one_more()) }
   claim if succeeds {
-    @has_picks_of(old self, result) and (@min_distance == 0.0 or @is_pick(result))
+    (old self).would_pick(result) and @protects_as_due(old self, result)
   }
 
   at = @find_next() else fail RanOut { wanted: 1, remaining: 0 }
@@ -280,7 +283,8 @@ pub fn Palette.grow(edit self, count: Size) fails RanOut {
 // from then on it counts as chosen. If it's refused, nothing changes.
 //
 // No pick may be closer than the least distance to another of the palette's colours, so a colour is
-// refused if it's too close to a pick. It may be close to reserved colours, or the caller's own.
+// refused if it's too close to a pick. The same goes for one of the caller's own that add would
+// have picked in its place. It may be close to the caller's other colours, and to reserved ones.
 pub fn Palette.put_in(edit self, color: Color) fails Refusal {
   claim never panics except [judge.outside_oklab]
   claim terminates
@@ -288,13 +292,12 @@ pub fn Palette.put_in(edit self, color: Color) fails Refusal {
     == (color.alpha() == 255
       and (old self).may_hold(color)
       and not (old self).has_chosen(color)
-      and (old self).is_far_from_picks(color))
+      and (old self).is_far_from_protected(color))
 
   claim if fails { identical(self, old self) } else { @colors() == (old self).colors() + [color] }
   claim @has_settings_of(old self) and @reserved == old @reserved
-  claim if succeeds { identical(some(self), (old self).with_color(color)) }
-  claim @has_picks_of(old self, color)
-  claim if @is_pick(color) { (old self).is_pick(color) or (old self).would_pick(color) }
+  claim if succeeds { identical(self, (old self).with_color(color)) }
+  claim if succeeds { @protects_as_due(old self, color) }
 
   fault = refusals.find_fault(color, @background, @min_contrast, @reserved, () => {
     @chosen.any(swatch => swatch.color == color)
@@ -303,7 +306,9 @@ pub fn Palette.put_in(edit self, color: Color) fails Refusal {
   if fault is some(found) { fail found.as_refusal(color) }
 
   own = Swatch.of(color)
-  if @picks.any(pick => @judge.gap(pick, own).distance < @min_distance) { fail :too_close(color) }
+  if @protected.any(other => @judge.gap(other, own).distance < @min_distance) {
+    fail :too_close(color)
+  }
 
   @choose_own(color)
 }

@@ -69,9 +69,9 @@ fn take_step(edit palette: Palette, step: Step, empty: ProofOnly<Palette>) {
     :add => {
       pick = palette.add() catch _ { return }
 
-      // A new pick keeps away from every colour in use, and the earlier picks are among those.
+      // A new pick keeps away from every colour in use, and the protected ones are among those.
       prove every other: Color {
-        if before.is_pick(other) { before.are_apart(other, pick, before.min_distance) }
+        if before.is_protected(other) { before.are_apart(other, pick, before.min_distance) }
       } by {
         prove before.in_use().has(other)
       }
@@ -84,17 +84,17 @@ fn take_step(edit palette: Palette, step: Step, empty: ProofOnly<Palette>) {
   }
 }
 
-// Whether the earlier colours and picks are all still there, and each new colour keeps the least
-// distance from those picks.
+// Whether the earlier colours are all still there, those that were protected still are, and each
+// new colour keeps the least distance from those.
 spec fn has_carried_on(before: Palette, after: Palette) -> Bool {
   after.has_settings_of(before)
     and after.reserved == before.reserved
     and before.colors().size <= after.colors().size
     and (every at, color in before.colors() { after.colors()[at] == color })
-    and every pick: Color {
-      if before.is_pick(pick) {
-        after.is_pick(pick) and every later in before.colors().size..after.colors().size {
-          after.are_apart(pick, after.colors()[later], after.min_distance)
+    and every color: Color {
+      if before.is_protected(color) {
+        after.is_protected(color) and every later in before.colors().size..after.colors().size {
+          after.are_apart(color, after.colors()[later], after.min_distance)
         }
       }
     }
@@ -121,14 +121,15 @@ pub fn own_color_is_never_picked(start: Palette, own: Color, steps: [Step]) -> B
 }
 
 // No colour that comes after a pick is closer to it than the least distance, whether it's picked or
-// put in. add claims the same of the earlier and reserved colours.
+// put in. add claims the same of the earlier and reserved colours. With a least distance of 0,
+// there's nothing to prove.
 pub fn nothing_comes_near_a_pick(start: Palette, steps: [Step], later: Size) -> ProofOnly<Bool> {
   require start.min_distance > 0.0, later > start.colors().size
   claim result
 
   var palette = copy start
   pick = palette.add() catch _ { return proof_only(true) }
-  prove palette.colors().size == start.colors().size + 1 and palette.is_pick(pick)
+  prove palette.colors().size == start.colors().size + 1 and palette.is_protected(pick)
   take_steps(edit palette, steps, proof_only(start))
 
   color = palette.colors().get(later) else return proof_only(true)

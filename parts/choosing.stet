@@ -37,7 +37,7 @@ fn Palette.empty(
     reserved: [],
     judge: Judge.new(deficiencies, distance),
     chosen: [],
-    picks: [],
+    protected: [],
     waiting: suitable.map(color => Candidate { swatch: Swatch.of(color), nearest: infinitely_far }),
     closest: none,
   }
@@ -115,9 +115,10 @@ fn Palette.is_next_at(self, at: Size) -> Bool {
     and @waiting[at..].all(other => other.nearest <= nearest)
 }
 
-// Makes the waiting candidate at this place the palette's next colour, as a pick.
+// Makes the next pick, which is at this place among the waiting candidates.
 fn Palette.pick(edit self, at: Size) {
   require at < @waiting.size
+  proved require @find_next() == at
 
   spec color = old @waiting[at].swatch.color
 
@@ -125,38 +126,33 @@ fn Palette.pick(edit self, at: Size) {
   claim @chosen.size == old @chosen.size + 1 and @chosen[@chosen.size - 1].color == color
   claim every i, swatch in old @chosen { @chosen[i].color == swatch.color }
   claim @waiting.size == old @waiting.size - 1
-  claim @has_picks_of(old self, color) and (@min_distance == 0.0 or @is_pick(color))
+  claim @protects_as_due(old self, color)
 
-  swatch = @waiting[at].swatch
-  @choose(swatch.color, at)
-  if @min_distance > 0.0 { @picks.push(swatch) }
+  @choose(@waiting[at].swatch.color, at, @needs_protection())
 }
 
 // Makes a starting colour, or one that's put in, the palette's next.
-//
-// Saved colours don't say which were picks. So that they still carry on as the original would, a
-// colour counts as a pick if it's the one that add would have picked.
 fn Palette.choose_own(edit self, color: Color) {
   proved require @may_hold(color) and not @has_chosen(color)
   claim @has_settings_of(old self) and @reserved == old @reserved
   claim @chosen.size == old @chosen.size + 1 and @chosen[@chosen.size - 1].color == color
   claim every i, swatch in old @chosen { @chosen[i].color == swatch.color }
-  claim @has_picks_of(old self, color)
-  claim if @is_pick(color) { (old self).is_pick(color) or (old self).would_pick(color) }
+  claim @protects_as_due(old self, color)
 
   place = find_waiting(@waiting, color)
-  if @min_distance > 0.0 and place is some(at) and @is_next_at(at) {
-    @pick(at)
-  } else {
-    @choose(color, place)
-  }
+  @choose(color, place, @needs_protection() and place is some(at) and @is_next_at(at))
 }
 
-// Makes a colour the palette's next. at is its place among the waiting candidates, if it has one.
+// Nothing can be closer than a least distance of 0. So such a palette protects no colour, and
+// spares itself the time of finding them and measuring from them.
+fn Palette.needs_protection(self) -> Bool { @min_distance > 0.0 }
+
+// Makes a colour the palette's next. at is its place among the waiting candidates, if it has one,
+// and protects says whether put_in is to keep the least distance from it.
 //
 // Picks and the caller's own colours all come through here, so a palette that's started from
 // another's colours ends up in the same state.
-fn Palette.choose(edit self, color: Color, at: Size?) {
+fn Palette.choose(edit self, color: Color, at: Size?, protects: Bool) {
   require if at is some(position) { position < @waiting.size }
   proved require @may_hold(color) and not @has_chosen(color)
   proved require is_place_of(@waiting, color, at)
@@ -164,12 +160,15 @@ fn Palette.choose(edit self, color: Color, at: Size?) {
   claim @chosen.size == old @chosen.size + 1 and @chosen[@chosen.size - 1].color == color
   claim every i, swatch in old @chosen { @chosen[i].color == swatch.color }
   claim @waiting.size == old @waiting.size - Int(at is not none)
-  claim identical(@picks, old @picks)
+  claim every other: Color {
+    @is_protected(other) == ((old self).is_protected(other) or (protects and other == color))
+  }
 
   prove copies_waiting(@waiting, color) == Int(at is not none)
 
   swatch = Swatch.of(color)
   make_way(edit @waiting, @judge, swatch, at, proof_only(@in_use()))
+  if protects { @protected.push(swatch) }
   @chosen.push(swatch)
   prove identical(in_use(@reserved, @chosen), (old self).in_use() + [color])
 
@@ -269,7 +268,7 @@ fn closest_with_newest(judge: Judge, chosen: [Swatch], before: ClosestPair?) -> 
 // Only claims call the two functions below. They're ordinary code, since a claim can't edit a
 // palette and so can't call pick or choose_own itself.
 
-// A claim can't call add itself, since that edits the palette.
+// Returns the palette as add would leave it, or none if the candidates have run out.
 fn Palette.with_one_more(self) -> Palette? {
   claim if result is some(next) { next.waiting.size == @waiting.size - 1 }
 
@@ -279,7 +278,8 @@ fn Palette.with_one_more(self) -> Palette? {
   next
 }
 
-fn Palette.with_color(self, color: Color) -> Palette? {
+// Returns the palette with one of the caller's own colours at its end.
+fn Palette.with_color(self, color: Color) -> Palette {
   proved require @may_hold(color) and not @has_chosen(color)
 
   var next = copy self

@@ -143,20 +143,31 @@ pub spec fn Palette.has_spaced_picks(self, first: Size) -> Bool {
   }
 }
 
-pub spec fn Palette.is_pick(self, color: Color) -> Bool {
-  any pick in @picks { pick.color == color }
+// The protected colours, which put_in keeps the least distance from.
+
+// Whether a colour would be protected if it were chosen now. Every pick has to be. But saved
+// colours don't say which were picks, so for a resumed palette to refuse the same colours as the
+// original, one of the caller's own is protected too if add would have picked it.
+//
+// None is with a least distance of 0, since no colour can be closer than that.
+pub spec fn Palette.would_protect(self, color: Color) -> Bool {
+  @min_distance > 0.0 and @would_pick(color)
 }
 
-// Whether the picks are the same as before, except that the newest colour may have joined them.
-pub spec fn Palette.has_picks_of(self, before: Palette, newest: Color) -> Bool {
+pub spec fn Palette.is_protected(self, color: Color) -> Bool {
+  any swatch in @protected { swatch.color == color }
+}
+
+// Whether the protected colours are those from before, and the newest colour if it was due to be.
+pub spec fn Palette.protects_as_due(self, before: Palette, newest: Color) -> Bool {
   every color: Color {
-    if before.is_pick(color) { @is_pick(color) } else { color == newest or not @is_pick(color) }
+    @is_protected(color)
+      == (before.is_protected(color) or (color == newest and before.would_protect(newest)))
   }
 }
 
-// Whether a colour keeps the least distance from every pick.
-pub spec fn Palette.is_far_from_picks(self, color: Color) -> Bool {
-  every pick in @picks { @are_apart(pick.color, color, @min_distance) }
+pub spec fn Palette.is_far_from_protected(self, color: Color) -> Bool {
+  every swatch in @protected { @are_apart(swatch.color, color, @min_distance) }
 }
 
 // The closest pair.

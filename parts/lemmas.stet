@@ -72,7 +72,7 @@ pub proof fn Palette.has_room_for(self, wanted: [Color]) {
 
 proof fn still_follows(empty: Palette, before: Palette, color: Color, after: Palette) {
   require before.follows_from(empty), before.may_hold(color), not before.has_chosen(color)
-  require identical(some(after), before.with_color(color))
+  require identical(after, before.with_color(color))
   claim after.follows_from(empty)
 
   spec list = after.chosen.map(swatch => swatch.color)

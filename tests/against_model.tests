@@ -110,7 +110,7 @@ fn compare(request: Request, steps: [Step]) {
     expect palette.closest_pair() == request.check_every_pair(chosen)
   }
 
-  // Whatever the refusals are, nothing that came later may be too close to a real pick.
+  // Whatever the refusals are, nothing that came later may be too close to a pick.
   for at in picked_at {
     for later in chosen[at + 1..] {
       expect request.distance_to_nearest([chosen[at]], later) >= request.min_distance()

@@ -186,13 +186,13 @@ test "a palette that's started from another's colours keeps the same distance fr
   expect resumed.add() == original.add()
 }
 
-test "a colour that's put in just where it would have been picked counts as a pick" {
+test "a colour that's put in just where it would have been picked is protected like a pick" {
   var palette = on_white(min_distance: 0.1)
   palette.put_in(css("#0066cc"))
   expect palette.put_in(css("#0066cd")) fails :too_close(_)
 }
 
-test "a starting colour that would have been picked refuses what's near it, but a repeat comes first" {
+test "a starting colour that would have been picked is protected, but a repeat is refused as that" {
   var palette = on_white(starting: "#0066cc #0066cd", min_distance: 0.1)
   expect palette.remaining() == 9
   expect closest_in_words(palette) == "0 and 1 at 0.0016 with protanopia"
@@ -213,7 +213,7 @@ test "of two close colours, the second is only refused if the first would have b
   expect closest_in_words(accepting) == "0 and 1 at 0.0484 with tritanopia"
 }
 
-test "of two candidates that tie, only the earlier refuses what's near it once it's put in" {
+test "of two candidates that tie, only the earlier is protected when it's put in" {
   pool = list_of("#640000 #000000 #c80000")
   var earlier = Palette.new(white, 1.0, [], pool, red_difference, min_distance: 50.0)
   expect earlier.add() == css("#640000")
