@@ -179,7 +179,7 @@ pub fn Palette.new(
   spec empty = palette
   for done, color in starting {
     // Only the colours change from here on.
-    invariant palette.has_settings_of(empty) and palette.reserved == reserved
+    invariant palette.has_settings_of(empty)
     invariant palette.chosen.size == done
       and every i in 0..done { palette.chosen[i].color == starting[i] }
 
@@ -232,19 +232,16 @@ pub fn Palette.add(edit self) -> Color fails RanOut {
   claim terminates
   claim fails == ((old self).room() == 0)
   claim if fails RanOut(e) { e.wanted == 1 and e.remaining == 0 }
-  claim if fails { identical(self, old self) } else { @colors() == (old self).colors() + [result] }
+  claim if fails { identical(self, old self) and (old self).has_run_out() }
   claim if succeeds {
-    (old self).is_next(result) and (old self).is_far_enough(result)
-  }
-
-  claim if fails { (old self).has_run_out() }
-  claim if succeeds {
-    @has_grown_from(old self, 1) and @has_spaced_picks(old @chosen.size)
-  }
-
-  claim if succeeds { identical(some(self), (old self).with_one_more()) }
-  claim if succeeds {
-    (old self).would_pick(result) and @protects_as_due(old self, result)
+    (old self).is_next(result)
+      and (old self).is_far_enough(result)
+      and (old self).would_pick(result)
+      and @colors() == (old self).colors() + [result]
+      and @has_grown_from(old self, 1)
+      and @has_spaced_picks(old @chosen.size)
+      and @protects_as_due(old self, result)
+      and identical(some(self), (old self).with_one_more())
   }
 
   at = @find_next() else fail RanOut { wanted: 1, remaining: 0 }
@@ -295,9 +292,10 @@ pub fn Palette.put_in(edit self, color: Color) fails Refusal {
       and (old self).is_far_from_protected(color))
 
   claim if fails { identical(self, old self) } else { @colors() == (old self).colors() + [color] }
-  claim @has_settings_of(old self) and @reserved == old @reserved
-  claim if succeeds { identical(self, (old self).with_color(color)) }
-  claim if succeeds { @protects_as_due(old self, color) }
+  claim @has_settings_of(old self)
+  claim if succeeds {
+    @protects_as_due(old self, color) and identical(self, (old self).with_color(color))
+  }
 
   fault = refusals.find_fault(color, @background, @min_contrast, @reserved, () => {
     @chosen.any(swatch => swatch.color == color)

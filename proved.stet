@@ -88,7 +88,6 @@ fn take_step(edit palette: Palette, step: Step, empty: ProofOnly<Palette>) {
 // new colour keeps the least distance from those.
 spec fn has_carried_on(before: Palette, after: Palette) -> Bool {
   after.has_settings_of(before)
-    and after.reserved == before.reserved
     and before.colors().size <= after.colors().size
     and (every at, color in before.colors() { after.colors()[at] == color })
     and every color: Color {

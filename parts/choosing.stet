@@ -49,7 +49,7 @@ fn Palette.empty(
 
 fn Palette.reserve(edit self, color: Color) {
   proved require @chosen.is_empty()
-  claim @has_settings_of(old self) and @chosen.is_empty()
+  claim identical(self, Palette { ..old self, reserved: @reserved, waiting: @waiting })
   claim @reserved == old @reserved + [color]
 
   make_way(
@@ -122,9 +122,7 @@ fn Palette.pick(edit self, at: Size) {
 
   spec color = old @waiting[at].swatch.color
 
-  claim @has_settings_of(old self) and @reserved == old @reserved
-  claim @chosen.size == old @chosen.size + 1 and @chosen[@chosen.size - 1].color == color
-  claim every i, swatch in old @chosen { @chosen[i].color == swatch.color }
+  claim @has_gained(old self, color)
   claim @waiting.size == old @waiting.size - 1
   claim @protects_as_due(old self, color)
 
@@ -134,9 +132,7 @@ fn Palette.pick(edit self, at: Size) {
 // Makes a starting colour, or one that's put in, the palette's next.
 fn Palette.choose_own(edit self, color: Color) {
   proved require @may_hold(color) and not @has_chosen(color)
-  claim @has_settings_of(old self) and @reserved == old @reserved
-  claim @chosen.size == old @chosen.size + 1 and @chosen[@chosen.size - 1].color == color
-  claim every i, swatch in old @chosen { @chosen[i].color == swatch.color }
+  claim @has_gained(old self, color)
   claim @protects_as_due(old self, color)
 
   place = find_waiting(@waiting, color)
@@ -156,9 +152,7 @@ fn Palette.choose(edit self, color: Color, at: Size?, protects: Bool) {
   require if at is some(position) { position < @waiting.size }
   proved require @may_hold(color) and not @has_chosen(color)
   proved require is_place_of(@waiting, color, at)
-  claim @has_settings_of(old self) and @reserved == old @reserved
-  claim @chosen.size == old @chosen.size + 1 and @chosen[@chosen.size - 1].color == color
-  claim every i, swatch in old @chosen { @chosen[i].color == swatch.color }
+  claim @has_gained(old self, color)
   claim @waiting.size == old @waiting.size - Int(at is not none)
   claim every other: Color {
     @is_protected(other) == ((old self).is_protected(other) or (protects and other == color))

@@ -204,19 +204,26 @@ spec fn is_closest_so_far(judge: Judge, chosen: [Swatch], done: Int, report: Clo
 
 // Growing.
 
-// This leaves out the reserved colours, which Palette.new adds one at a time.
 pub spec fn Palette.has_settings_of(self, other: Palette) -> Bool {
   @background == other.background
     and identical(@min_contrast, other.min_contrast)
     and identical(@min_distance, other.min_distance)
     and @candidates == other.candidates
+    and @reserved == other.reserved
     and identical(@judge, other.judge)
+}
+
+// Whether this colour has joined the end of the chosen ones, with the settings the same.
+pub spec fn Palette.has_gained(self, before: Palette, color: Color) -> Bool {
+  @has_settings_of(before)
+    and @chosen.size == before.chosen.size + 1
+    and @chosen[@chosen.size - 1].color == color
+    and every i, swatch in before.chosen { @chosen[i].color == swatch.color }
 }
 
 // Whether count candidates have moved to the end of the chosen colours, with the settings the same.
 pub spec fn Palette.has_grown_from(self, before: Palette, count: Int) -> Bool {
   @has_settings_of(before)
-    and @reserved == before.reserved
     and @room() == before.room() - count
     and @waiting.size == before.waiting.size - count
     and @chosen.size == before.chosen.size + count
