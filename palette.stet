@@ -302,11 +302,7 @@ pub fn Palette.put_in(edit self, color: Color) fails Refusal {
   })
 
   if fault is some(found) { fail found.as_refusal(color) }
-
-  own = Swatch.of(color)
-  if @protected.any(other => @judge.gap(other, own).distance < @min_distance) {
-    fail :too_close(color)
-  }
+  if @is_too_close(color) { fail :too_close(color) }
 
   @choose_own(color)
 }

@@ -139,6 +139,14 @@ fn Palette.choose_own(edit self, color: Color) {
   @choose(color, place, @needs_protection() and place is some(at) and @is_next_at(at))
 }
 
+// Whether a colour is closer than the least distance to a protected one.
+fn Palette.is_too_close(self, color: Color) -> Bool {
+  claim result == not @is_far_from_protected(color)
+
+  own = Swatch.of(color)
+  @protected.any(other => @judge.gap(other, own).distance < @min_distance)
+}
+
 // Nothing can be closer than a least distance of 0. So such a palette protects no colour, and
 // spares itself the time of finding them and measuring from them.
 fn Palette.needs_protection(self) -> Bool { @min_distance > 0.0 }
