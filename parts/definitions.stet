@@ -149,7 +149,7 @@ pub spec fn Palette.has_spaced_picks(self, first: Size) -> Bool {
 // colours don't say which were picks, so for a resumed palette to refuse the same colours as the
 // original, one of the caller's own is protected too if add would have picked it.
 //
-// None is with a least distance of 0, since no colour can be closer than that.
+// With a least distance of 0, no colour is protected, since nothing can be closer than that.
 pub spec fn Palette.would_protect(self, color: Color) -> Bool {
   @min_distance > 0.0 and @would_pick(color)
 }

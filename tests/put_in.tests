@@ -192,7 +192,7 @@ test "a colour that's put in just where it would have been picked is protected l
   expect palette.put_in(css("#0066cd")) fails :too_close(_)
 }
 
-test "a starting colour that would have been picked is protected, but a repeat is refused as that" {
+test "a starting colour that would have been picked is protected, and :repeated comes first" {
   var palette = on_white(starting: "#0066cc #0066cd", min_distance: 0.1)
   expect palette.remaining() == 9
   expect closest_in_words(palette) == "0 and 1 at 0.0016 with protanopia"
